@@ -1,0 +1,104 @@
+// The thread, as a chain of throws. It's all in whole numbers, so two throws meet exactly, and
+// each repeat is an exact copy of the last on every machine.
+import ./design { Design }
+import ./stroll { peg, pegs_repeat, repeat_length }
+import ./weavers { Weaver, throws_a_round }
+
+// The west rim is at x = 0, and the east rim at x = canyon_width.
+pub const canyon_width = 720
+
+const hand = 10
+
+// Depths along a curve are counted in these parts of a unit, which makes them whole numbers.
+pub const fineness = canyon_width * canyon_width
+
+// A parabola from a peg on one rim to a peg on the other. It arches if its sag is negative.
+pub data Curve { west: Int, east: Int, sag: Int }
+
+pub fn Curve.fine_depth(self, x: Int) -> Int {
+  rest = canyon_width - x
+  (@west * rest + @east * x) * canyon_width + 4 * @sag * x * rest
+}
+
+// The same curve, for drawing.
+pub fn Curve.depth(self, x: F64) -> F64 {
+  across = x / F64(canyon_width)
+  F64(@west) + F64(@east - @west) * across + 4.0 * F64(@sag) * across * (1.0 - across)
+}
+
+pub fn Curve.slope(self, x: F64) -> F64 { @depth(x + 0.5) - @depth(x - 0.5) }
+
+pub data Throw { key number: Int, thrower: Weaver, catcher: Weaver, curve: Curve }
+
+pub fn Throw.start(self) -> (Int, Int) {
+  if @thrower.side == :west { (0, @curve.west) } else { (canyon_width, @curve.east) }
+}
+
+pub fn Throw.end(self) -> (Int, Int) {
+  if @thrower.side == :west { (canyon_width, @curve.east) } else { (0, @curve.west) }
+}
+
+pub fn throws_a_repeat(design: Design) -> Int { design.rounds * throws_a_round }
+
+fn peg_before(design: Design, number: Int) -> Int {
+  peg(design, design.route.thrower(number), number.floor_div(throws_a_round))
+}
+
+pub fn throw_at(design: Design, number: Int) -> Throw {
+  thrower = design.route.thrower(number)
+  habit = design.habit(thrower)
+  sag = if habit.lobs { -habit.slack * hand } else { habit.slack * hand }
+  (from, to) = (peg_before(design, number), peg_before(design, number + 1))
+  (west, east) = if thrower.side == :west { (from, to) } else { (to, from) }
+  Throw {
+    number,
+    thrower,
+    catcher: design.route.thrower(number + 1),
+    curve: Curve { west, east, sag },
+  }
+}
+
+pub fn throws(design: Design, first: Int, count: Size) -> List<Throw> {
+  claim result.size == count
+
+  // The thread is unbroken: each throw leaves the hands, and the spot, where the last one landed.
+  claim every at in 1..count {
+    result[at].thrower == result[at - 1].catcher and result[at].start() == result[at - 1].end()
+  }
+
+  List.filled_by(count, at => throw_at(design, first + at))
+}
+
+// Any six throws in a row leave all six pairs of hands.
+pub proof fn nobody_is_left_out(design: Design, first: Int, weaver: Weaver) {
+  require -1_000_000 <= first <= 1_000_000
+  claim any number in first..first + 6 { throw_at(design, number).thrower == weaver }
+
+  turn = design.route.turns.find(weaver) else return
+  prove throw_at(design, first + (turn - first).floor_mod(6)).thrower == weaver
+}
+
+// One repeat later, the same weaver lays the same curve, one repeat further down.
+pub proof fn throws_repeat(design: Design, number: Int) {
+  require -1_000_000 <= number <= 1_000_000
+
+  spec throw = throw_at(design, number)
+  spec again = throw_at(design, number + throws_a_repeat(design))
+  claim again.thrower == throw.thrower and again.curve.sag == throw.curve.sag
+  claim again.curve.west == throw.curve.west + repeat_length(design.rounds)
+  claim again.curve.east == throw.curve.east + repeat_length(design.rounds)
+
+  catches_repeat(design, number)
+  catches_repeat(design, number + 1)
+}
+
+proof fn catches_repeat(design: Design, number: Int) {
+  require -2_000_000 <= number <= 2_000_000
+
+  spec later = number + throws_a_repeat(design)
+  claim design.route.thrower(later) == design.route.thrower(number)
+  claim peg_before(design, later) == peg_before(design, number) + repeat_length(design.rounds)
+
+  prove later.floor_div(6) == number.floor_div(6) + design.rounds
+  pegs_repeat(design, design.route.thrower(number), number.floor_div(6))
+}
