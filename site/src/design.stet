@@ -1,4 +1,5 @@
 // The settings, which are all that a cloth depends on.
+import ./palettes { Palette }
 import ./weavers { Route, Weaver }
 
 pub const least_stroll = 10
@@ -18,6 +19,11 @@ pub type Rounds = Int where 2 <= it <= 4
 pub data Habit { stroll: Stroll, slack: Slack, lobs: Bool = false }
 
 // The habits are in the order of `Weaver.all`.
-pub data Design { habits: [Habit; 6], route: Route = Route(), rounds: Rounds = 2 }
+pub data Design {
+  habits: [Habit; 6],
+  route: Route = Route(),
+  rounds: Rounds = 2,
+  palette: Palette = :market,
+}
 
 pub fn Design.habit(self, weaver: Weaver) -> edit Habit { @habits[Int(weaver)] }
