@@ -1,0 +1,9 @@
+// Everything on the cloth is a plain path, with no filters or masks, so any program can open it.
+import ./palettes { Palette, cotton }
+
+pub data Mark { path: Text, fill: Literal = "none", stroke: Literal = "none", width: F64 = 0.0 }
+
+// The thread has a dark edge, so that it shows against any dye.
+pub fn thread_marks(path: Str, palette: Palette) -> List<Mark> {
+  [Mark { path, stroke: palette.ink, width: 5.0 }, Mark { path, stroke: cotton, width: 1.8 }]
+}

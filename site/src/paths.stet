@@ -1,0 +1,55 @@
+// Writes SVG path data. A piece of a parabola is exactly one quadratic curve, so nothing here is
+// approximated by short lines.
+import ./spaces { Edge, Space }
+import ./thread { Curve, Throw, canyon_width }
+
+pub data Point { x: F64, y: F64 }
+
+pub fn Point.text(self) -> Text { "{@x.to_fixed(1)} {@y.to_fixed(1)}" }
+
+pub fn Point.plus(self, x: F64, y: F64) -> Point { Point { x: @x + x, y: @y + y } }
+
+pub fn point_on(curve: Curve, x: F64) -> Point { Point { x, y: curve.depth(x) } }
+
+// Where the shuttle is when it has flown this share of the way.
+pub fn along(throw: Throw, share: F64) -> Point {
+  across = if throw.thrower.side == :west { share } else { 1.0 - share }
+  point_on(throw.curve, across * F64(canyon_width))
+}
+
+const no_shift = Point { x: 0.0, y: 0.0 }
+
+fn arc(curve: Curve, from: F64, to: F64, shift: Point = no_shift) -> Text {
+  half = (to - from) / 2.0
+  control = point_on(curve, from).plus(half + shift.x, half * curve.slope(from) + shift.y)
+  "Q{control.text()} {point_on(curve, to).plus(shift.x, shift.y).text()}"
+}
+
+// The pen is put down once, and never lifted. The last throw may be still in the air.
+pub fn thread_path(throws: [Throw], last_share: F64 = 1.0) -> Text {
+  first = throws.first() else return ""
+  var path = "M{along(first, 0.0).text()}"
+  for at, throw in throws {
+    share = if at == throws.size - 1 { last_share } else { 1.0 }
+    path.add(arc(throw.curve, along(throw, 0.0).x, along(throw, share).x))
+  }
+
+  path
+}
+
+// A corner lies somewhere between two columns, so an edge runs half a column past each end.
+fn ends(edge: Edge) -> (F64, F64) { (F64(edge.from) - 0.5, F64(edge.to) + 0.5) }
+
+pub fn outline(space: Space, shift: Point = no_shift) -> Text {
+  tip = point_on(space.top[0].throw.curve, ends(space.top[0]).0)
+  var path = "M{tip.plus(shift.x, shift.y).text()}"
+  for edge in space.top {
+    path.add(arc(edge.throw.curve, ends(edge).0, ends(edge).1, shift))
+  }
+
+  for edge in reverse space.bottom {
+    path.add(arc(edge.throw.curve, ends(edge).1, ends(edge).0, shift))
+  }
+
+  path + "Z"
+}
