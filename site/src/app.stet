@@ -1,5 +1,13 @@
 import ./canyon { Canyon }
+import ./panel { Panel }
 
 view Page() {
-  <main><Canyon/></main>
+  <main class="dark">
+    <header>
+      <h1>"One Thread " <em>"Across the Canyon"</em></h1>
+      <p>"Six weavers share one shuttle. Change a habit, and see what opens down the gorge."</p>
+    </header>
+    <div class="stage"><Canyon/></div>
+    <Panel/>
+  </main>
 }

@@ -12,5 +12,5 @@ pub view Marks(marks: [Mark]) {
 pub view Printed(patch: Patch, palette: Palette) {
   live marks = patch.marks(palette)
 
-  <g class="patch"><Marks marks={@marks}/></g>
+  <g class="patch" transform="translate(0 {patch.origin()})"><Marks marks={@marks}/></g>
 }

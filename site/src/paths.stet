@@ -53,3 +53,17 @@ pub fn outline(space: Space, shift: Point = no_shift) -> Text {
 
   path + "Z"
 }
+
+pub fn disc(center: Point, radius: F64) -> Text {
+  // SVG enlarges an arc's radius of 0.1 until the arc is a half circle.
+  width = (2.0 * radius).to_fixed(1)
+  "M{center.plus(-radius, 0.0).text()}a.1 .1 0 0 0 {width} 0a.1 .1 0 0 0 -{width} 0"
+}
+
+pub fn petal(root: Point, tip: Point, girth: F64) -> Text {
+  (x, y) = (tip.x - root.x, tip.y - root.y)
+  bulge = girth / max(x.hypot(y), girth)
+  middle = root.plus(x / 2.0, y / 2.0)
+  (left, right) = (middle.plus(y * bulge, -x * bulge), middle.plus(-y * bulge, x * bulge))
+  "M{root.text()}Q{left.text()} {tip.text()}Q{right.text()} {root.text()}"
+}

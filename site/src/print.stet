@@ -1,10 +1,15 @@
 // How a space is printed. The page and the exported file both draw these marks, so they agree.
+import ./crackle { crackle }
 import ./dye { DyePlan, Vat }
-import ./palettes { Palette }
-import ./paths { outline }
+import ./fillings { Inks, filling }
+import ./marks { Mark }
+import ./palettes { Palette, cotton, is_dark }
+import ./paths { Point, outline }
 import ./spaces { Space, closed_spaces }
 import ./thread { Throw }
-import ./marks { Mark }
+
+// The dye lands a little out of register, and leaves a sliver of bare cotton.
+const slip = Point { x: 1.5, y: 4.2 }
 
 pub data Patch { space: Space, vat: Vat }
 
@@ -18,6 +23,20 @@ pub fn patches(throws: [Throw], plan: DyePlan) -> List<Patch> {
 // No two spaces begin in the same column under the same throw.
 pub fn Patch.id(self) -> (Int, Int) { (@space.top[0].throw.number, @space.west()) }
 
+// A patch's marks are measured from this depth, so that rounding can't make one repeat's differ
+// from the next's.
+pub fn Patch.origin(self) -> Int { @space.top[0].throw.curve.west }
+
 pub fn Patch.marks(self, palette: Palette) -> List<Mark> {
-  [Mark { path: outline(@space), fill: palette.color(@vat) }]
+  space = @space.raised(@origin())
+  fine = if is_dark(@vat) { cotton } else { palette.ink }
+  dyed: List<Mark> = [
+    Mark { path: outline(space), fill: cotton },
+    Mark { path: outline(space, slip), fill: palette.color(@vat) },
+  ]
+
+  on_cotton = if is_dark(@vat) { palette.color(@vat) } else { palette.accent(@vat) }
+  inks = Inks { accent: palette.accent(@vat), fine, on_cotton, darkest: palette.ink }
+  cracks = Mark { path: crackle(space), stroke: fine, width: 0.45 }
+  (dyed + filling(space, inks) + [cracks]).filter(mark => not mark.path.is_empty())
 }

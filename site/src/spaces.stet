@@ -40,6 +40,19 @@ pub fn Space.heart(self) -> (Int, Int) {
   (x, (top + bottom).floor_div(2))
 }
 
+pub fn Space.raised(self, distance: Int) -> Space {
+  Space {
+    top: @top.map(edge => edge.raised(distance)),
+    bottom: @bottom.map(edge => edge.raised(distance)),
+  }
+}
+
+fn Edge.raised(take self, distance: Int) -> Edge {
+  @throw.curve.west -= distance
+  @throw.curve.east -= distance
+  self
+}
+
 // A throw, by its place in the list, and its fine depth in the column at hand.
 type Strand { index: Int, depth: Int }
 
@@ -98,8 +111,19 @@ pub table Shape | one: Str | many: Str {
   leaf          | "leaf"   | "leaves"
 }
 
-// A space is named by its sides. A very short edge only nicks a corner, so it doesn't count.
 pub fn Space.shape(self) -> Shape {
+  // A very short edge only nicks a corner, so it doesn't count as a side.
   sides = (@top + @bottom).count(edge => (edge.to - edge.from + 1) * 6 >= @width())
-  if sides <= 2 { :eye } else if sides == 3 { :scale } else { :leaf }
+  if @is_almond() { :eye } else if sides <= 3 { :scale } else { :leaf }
+}
+
+// An almond is fullest in the middle, and is still plump halfway to each tip.
+fn Space.is_almond(self) -> Bool {
+  middle = @fine_height(2)
+  [1, 3].all(quarters => middle * 3 / 5 < @fine_height(quarters) < middle)
+}
+
+fn Space.fine_height(self, quarters_across: Int) -> Int {
+  (top, bottom) = @fine_span(@west() + @width() * quarters_across / 4)
+  bottom - top
 }

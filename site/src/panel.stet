@@ -1,0 +1,63 @@
+// The settings, beside the canyon.
+import ./design { Rounds }
+import ./palettes { Palette }
+import ./studio
+import ./weaver_card { WeaverCard }
+import ./weavers { Weaver }
+
+const round_choices: List<Rounds> = [2, 3, 4]
+
+pub view Panel() {
+  <aside aria-label="Settings">
+    <Weavers/>
+    <Cloth/>
+  </aside>
+}
+
+view Weavers() {
+  <section>
+    <h2>"The weavers" <small>"west rim on the left, east on the right"</small></h2>
+    <div class="weavers">
+      for weaver in Weaver.all { <WeaverCard weaver={weaver}/> }
+    </div>
+    <p class="route">
+      for turn in 0..=6 {
+        weaver = studio.design.route.thrower(turn)
+        if turn > 0 { " → " }
+        <span style.color={weaver.color}>{weaver.title}</span>
+      }
+    </p>
+  </section>
+}
+
+view Cloth() {
+  <section>
+    <div class="setting" role="group" aria-label="Dyes">
+      <h2>"Dyes" <small>{studio.design.palette.title}</small></h2>
+      for palette in Palette.all {
+        <button
+          class="plain dyes"
+          aria-label={palette.title}
+          aria-pressed={studio.design.palette == palette}
+          on.click={studio.set_palette(palette)}
+        >
+          for vat in 0..6 { <span style.background-color={palette.color(vat)}></span> }
+        </button>
+      }
+    </div>
+    <div class="setting">
+      <h2>"Repeat every"</h2>
+      <div class="segmented" role="group" aria-label="Repeat every">
+        for rounds in round_choices {
+          <button
+            class="small"
+            aria-pressed={studio.design.rounds == rounds}
+            on.click={studio.set_rounds(rounds)}
+          >
+            "{rounds} rounds"
+          </button>
+        }
+      </div>
+    </div>
+  </section>
+}
