@@ -1,5 +1,7 @@
+import widgets/tooltips
 import ./canyon { Canyon }
 import ./panel { Panel }
+import ./transport { Transport }
 
 view Page() {
   <main class="dark">
@@ -7,7 +9,8 @@ view Page() {
       <h1>"One Thread " <em>"Across the Canyon"</em></h1>
       <p>"Six weavers share one shuttle. Change a habit, and see what opens down the gorge."</p>
     </header>
-    <div class="stage"><Canyon/></div>
+    <div class="stage"><Canyon/><Transport/></div>
     <Panel/>
+    <tooltips.Tooltips/>
   </main>
 }

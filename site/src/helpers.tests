@@ -1,5 +1,14 @@
-import test_tabs { BrowserTab, css }
+import test_tabs { BrowserTab, css, open_tab }
 
 pub fn thread(tab: BrowserTab) -> Text {
   tab.attribute(css(".thread path:last-child"), "d") else panic("there's no thread")
+}
+
+// Opens the page paused, after this many throws.
+pub fn open_at(throws: Int, address: Str = "/") -> BrowserTab {
+  tab = open_tab(address)
+  tab.set_frame_rate(10)
+  tab.click("Back to the start")
+  tab.type("Throws woven", "{throws}")
+  tab
 }

@@ -9,6 +9,8 @@ pub fn Point.text(self) -> Text { "{@x.to_fixed(1)} {@y.to_fixed(1)}" }
 
 pub fn Point.plus(self, x: F64, y: F64) -> Point { Point { x: @x + x, y: @y + y } }
 
+pub fn Point.distance_to(self, other: Point) -> F64 { (@x - other.x).hypot(@y - other.y) }
+
 pub fn point_on(curve: Curve, x: F64) -> Point { Point { x, y: curve.depth(x) } }
 
 // Where the shuttle is when it has flown this share of the way.

@@ -34,3 +34,9 @@ pub fn roomiest_point(space: Space) -> Point {
   middles = stations(space, 4.0).map(x => inside(space, x))
   middles.max_by(point => room_at(space, point)) else panic("there's always a station")
 }
+
+// How far it is from a point to the furthest part of the space.
+pub fn reach_from(space: Space, center: Point) -> F64 {
+  border = stations(space, 4.0).flat_map(x => [inside(space, x, 0.0), inside(space, x, 1.0)])
+  border.map(point => point.distance_to(center)).max() else panic("there's always a station")
+}
