@@ -1,6 +1,7 @@
 // The scene, in two layers, so that the dyed cloth isn't painted again for each move of the
 // shuttle.
 import ./cloth { Blooming, Marks, Printed }
+import ./figures { Party, Pegs, Shuttle }
 import ./gorge
 import ./marks { thread_marks }
 import ./paths { thread_path }
@@ -9,7 +10,7 @@ import ./scenery { Scenery }
 import ./studio
 import ./thread { canyon_width }
 
-const left = -135
+const left = -150
 const top = -290
 const width = canyon_width - 2 * left
 const height = 4250
@@ -24,6 +25,9 @@ pub view Canyon() {
       <svg viewBox="{left} {top} {width} {height}" role="img" aria-label="The canyon">
         <Blooms/>
         <Thread/>
+        <Pegs/>
+        <Party/>
+        <Shuttle/>
         <Lookout/>
       </svg>
     </div>

@@ -11,9 +11,9 @@ data Terrace { reach: F64, roughness: F64, color: Literal }
 
 const terraces: List<Terrace> = [
   Terrace { reach: middle + 260.0, roughness: 34.0, color: "#dda26c" },
-  Terrace { reach: middle + 3.3 * ledge_width, roughness: 6.0, color: "#d28f5c" },
-  Terrace { reach: middle + 2.2 * ledge_width, roughness: 4.0, color: "#c57b4f" },
-  Terrace { reach: middle + 1.2 * ledge_width, roughness: 4.0, color: "#b56845" },
+  Terrace { reach: middle + 4.2 * ledge_width, roughness: 6.0, color: "#d28f5c" },
+  Terrace { reach: middle + 3.1 * ledge_width, roughness: 4.0, color: "#c57b4f" },
+  Terrace { reach: middle + 2.1 * ledge_width, roughness: 4.0, color: "#b56845" },
   Terrace { reach: middle - 9.0, roughness: 3.0, color: "#6d3138" },
   Terrace { reach: 315.0, roughness: 14.0, color: "#582739" },
   Terrace { reach: 265.0, roughness: 20.0, color: "#452039" },

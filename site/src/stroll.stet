@@ -25,11 +25,14 @@ fn reached(walked: Int, stroll: Stroll, rounds: Rounds) -> Int {
 }
 
 // Where a weaver catches the shuttle in a round, and loops the thread over a peg on the rim.
-pub fn peg(design: Design, weaver: Weaver, round: Int) -> Int {
+pub fn peg(design: Design, weaver: Weaver, round: Int) -> Int { past_peg(design, weaver, round, 0) }
+
+// Where a weaver is after walking this much further.
+pub fn past_peg(design: Design, weaver: Weaver, round: Int, further: Int) -> Int {
   // Each is at a different point of their lap, so they don't all turn back together.
   head_start = Int(weaver)
   stroll = design.habit(weaver).stroll
-  walked = (round + head_start) * stroll * pace
+  walked = (round + head_start) * stroll * pace + further
   reached(walked, stroll, design.rounds) - head_start * (round_length - spacing)
 }
 

@@ -1,7 +1,5 @@
 .weaver {
-  --primary: var(--weaver);
-  --primary-text: var(--weaver);
-  --primary-foreground: var(--background);
+  --ring-foreground: var(--background);
   --ring: var(--weaver);
   display: grid;
   gap: 1px;

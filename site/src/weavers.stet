@@ -30,7 +30,7 @@ pub fn Route.new() -> Route { Route { turns: [:ama, :kofi, :bisi, :tunde, :nia, 
 // Throws are numbered from 0, and the numbers run on for ever in both directions.
 pub fn Route.thrower(self, number: Int) -> Weaver { @turns[number.floor_mod(throws_a_round)] }
 
-fn Route.turn_of(self, weaver: Weaver) -> Int {
+pub fn Route.turn_of(self, weaver: Weaver) -> Int {
   claim 0 <= result < 6 and @turns[result] == weaver
 
   @turns.find(weaver) else panic("everyone has a turn")
