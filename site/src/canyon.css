@@ -1,8 +1,19 @@
+.gorge, .notices { grid-area: 1 / 1 }
 .gorge { overflow: hidden auto; background: #e4b27e; scrollbar-color: #8d4a38 #e4b27e }
 
 /* The land runs on past the drawing's sides, to fill a wide window. */
 .layers { display: grid; width: min(100%, 94dvh); margin: auto; overflow: visible clip }
 .layers > svg { grid-area: 1 / 1; width: 100%; overflow: visible; will-change: transform }
+
+.land { transition: filter 0.5s }
+.dimmed { filter: brightness(0.66) }
+
+/* A finger that goes sideways follows the thread, and one that goes up or down scrolls. */
+.weaving { outline: none; touch-action: pan-y pinch-zoom; user-select: none }
+.weaving:focus-visible { box-shadow: inset 0 0 0 3px var(--background) }
+
+.notices { z-index: 1; display: grid; place-self: end center; justify-items: center; gap: 6px; margin: 10px; pointer-events: none }
+.notices button { border-radius: 1rem; background: var(--card); pointer-events: auto }
 
 @media (prefers-reduced-motion: no-preference) {
   .gorge { scroll-behavior: smooth }

@@ -4,11 +4,12 @@ import ./cloth { Blooming, Marks, Printed }
 import ./figures { Party, Pegs, Shuttle }
 import ./gorge
 import ./marks { thread_marks }
-import ./paths { thread_path }
+import ./paths { Point, thread_path }
 import ./playback
 import ./scenery { Scenery }
 import ./studio
 import ./thread { canyon_width }
+import ./tracer
 
 const left = -150
 const top = -290
@@ -18,20 +19,64 @@ const height = 4250
 pub view Canyon() {
   <div class="gorge" on.wheel={playback.look_around()} on.pointerdown={playback.look_around()}>
     <div class="layers">
-      <svg viewBox="{left} {top} {width} {height}" aria-hidden="true">
+      <svg
+        class="land"
+        class.dimmed={tracer.held is not none and tracer.steady.running}
+        viewBox="{left} {top} {width} {height}"
+        aria-hidden="true"
+      >
         <Scenery/>
         <Dyed/>
       </svg>
-      <svg viewBox="{left} {top} {width} {height}" role="img" aria-label="The canyon">
-        <Blooms/>
-        <Thread/>
-        <Pegs/>
-        <Party/>
-        <Shuttle/>
-        <Lookout/>
-      </svg>
+      <Weaving/>
     </div>
   </div>
+  <div class="notices">
+    if not playback.is_following {
+      <button class="small" on.click={playback.follow()}>"Back to the weavers"</button>
+    }
+    <tracer.Caption/>
+  </div>
+}
+
+view Weaving() {
+  <svg
+    class="weaving"
+    viewBox="{left} {top} {width} {height}"
+    role="application"
+    aria-label="The canyon. The left and right arrows follow the thread."
+    tabindex="0"
+    on.pointerdown={point(event)}
+    on.pointermove={point(event)}
+    on.pointerleave={if not event.touch { tracer.let_go() }}
+    on.pointercancel={tracer.let_go()}
+    on.blur={tracer.let_go()}
+    on.keydown={press(event)}
+  >
+    <Blooms/>
+    <Thread/>
+    <Pegs/>
+    <Party/>
+    <tracer.Highlight/>
+    <Shuttle/>
+    <Lookout/>
+  </svg>
+}
+
+fn point(event: PointerEvent) {
+  scale = F64(width) / event.width
+  tracer.point_at(Point { x: F64(left) + event.x * scale, y: F64(top) + event.y * scale })
+}
+
+fn press(event: KeyEvent) {
+  if event.alt or event.ctrl or event.meta { return }
+  step = if event.shift { 1.0 } else { 0.125 }
+  match event.key {
+    "ArrowRight" => tracer.slide(step)
+    "ArrowLeft" => tracer.slide(-step)
+    "ArrowUp" | "ArrowDown" | "PageUp" | "PageDown" | "Home" | "End" => playback.look_around()
+    else => {}
+  }
 }
 
 view Dyed() {
@@ -54,7 +99,7 @@ view Blooms() {
 }
 
 view Thread() {
-  live path = thread_path(gorge.laid, gorge.last_share)
+  live path = thread_path(gorge.trail.throws, gorge.trail.last_share)
 
   <g class="thread"><Marks marks={thread_marks(@path, studio.design.palette)}/></g>
 }
@@ -66,11 +111,14 @@ view Lookout() {
     .sorted()
 
   task keep_up {
-    run while playback.is_following
+    run while playback.is_following and not tracer.steady.running
     restart on playback.done
 
-    await next_draw()
-    Window.scroll_into_view("lookout")
+    loop {
+      await next_draw()
+      Window.scroll_into_view("lookout")
+      await Window.wait_for(["resize"])
+    }
   }
 
   <rect

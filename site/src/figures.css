@@ -11,7 +11,6 @@
   paint-order: stroke;
   font: 700 17px var(--font-heading);
   text-anchor: middle;
-  user-select: none;
 }
 
 .shuttle path { fill: #fff3d6 }

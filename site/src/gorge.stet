@@ -4,6 +4,7 @@ import ./playback
 import ./print { patches }
 import ./studio
 import ./thread { throw_at, throws }
+import ./tracing { Trail }
 import ./weaving
 
 live plan = DyePlan(studio.design)
@@ -12,10 +13,9 @@ pub live flown = weaving.flown(playback.tick)
 pub live throw_at_hand = throw_at(studio.design, playback.done)
 
 live begun = if @flown > 0.0 { playback.done + 1 } else { playback.done }
+live laid = throws(studio.design, 0, @begun)
 
-// The throws so far, and how much of the last one has been laid.
-pub live laid = throws(studio.design, 0, @begun)
-pub live last_share = if @flown > 0.0 { @flown } else { 1.0 }
+pub live trail = Trail { throws: @laid, last_share: if @flown > 0.0 { @flown } else { 1.0 } }
 
 pub live dyed = patches(throws(studio.design, 0, playback.done), @plan)
 pub live blooms = weaving.blooms(patches(@laid, @plan), @throw_at_hand)

@@ -56,7 +56,7 @@ pub fn play_one_throw() {
 
 fn play_until(throws: Int) {
   @stop_at = throws * ticks_a_throw
-  @is_following = true
+  follow()
 }
 
 pub fn skip_to(throws: Int) {
@@ -67,3 +67,5 @@ pub fn skip_to(throws: Int) {
 pub fn set_tempo(chosen: Tempo) { @tempo = chosen }
 
 pub fn look_around() { @is_following = false }
+
+pub fn follow() { @is_following = true }

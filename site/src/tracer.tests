@@ -1,0 +1,47 @@
+import test_tabs { css, wait }
+import ./helpers { open_at }
+
+with test_tabs
+
+test "the keys follow the thread through all six pairs of hands" {
+  tab = open_at(6)
+  var captions = List<Text>()
+  for _ in 0..6 {
+    tab.press_in(css(".weaving"), "shift+left")
+    captions.append(tab.texts(css(".caption")))
+  }
+
+  expect captions.reversed() == [
+    "Throw 1, from Ama to Kofi",
+    "Throw 2, from Kofi to Bisi",
+    "Throw 3, from Bisi to Tunde",
+    "Throw 4, from Tunde to Nia",
+    "Throw 5, from Nia to Sefu",
+    "Throw 6, from Sefu to Ama",
+  ]
+  expect tab.texts(css(".tag text")) == ["Ama", "Kofi", "Bisi", "Tunde", "Nia", "Sefu"]
+}
+
+test "with no thread, there's nothing to follow" {
+  tab = open_at(0)
+  tab.press_in(css(".weaving"), "right")
+  expect tab.texts(css(".caption")) == ["Ama has the shuttle, and is ready to throw"]
+}
+
+test "the pointer picks up the thread where it's drawn, and lets go when it leaves" {
+  tab = open_at(1)
+  tab.resize(each(1280, 390), 800)
+  tab.type("Kofi's stroll", "10")
+  tab.type("Ama's slack", "10")
+  wait(1s)
+
+  // The throw's middle is at (360, 120).
+  tab.point_at(css(".weaving"), 360.0, 120.0)
+  expect tab.texts(css(".caption")) == ["Throw 1, from Ama to Kofi"]
+  tab.point_at(css(".weaving"), 360.0, 90.0)
+  expect tab.count(css(".bead")) == 0
+  tab.point_at(css(".weaving"), 360.0, 125.0)
+  expect tab.count(css(".bead")) == 1
+  tab.hover("Weave")
+  expect tab.count(css(".bead")) == 0
+}

@@ -1,0 +1,36 @@
+import ./design { Design }
+import ./patterns { first_design }
+import ./thread { throws }
+
+test "a pointer that runs along a throw is never drawn off it" (design: Design, number: u8) {
+  trail = Trail { throws: throws(design, 0, 18) }
+  throw = trail.throws[number % 18]
+  var held = Spot { number: throw.number, share: 0.0 }
+  for step in 0..=50 {
+    held = trail.follow(along(throw, F64(step) / 50.0).plus(0.0, 5.0), held) else panic("let go")
+    expect held.number == throw.number and held.share.is_near(F64(step) / 50.0, 0.01)
+  }
+}
+
+test "a pointer goes round the pegs, through every throw in order" {
+  trail = Trail { throws: throws(first_design, 0, 18) }
+  var held: Spot? = none, visited = List<Int>()
+  for throw in trail.throws {
+    for step in 0..100 {
+      held = trail.follow(along(throw, F64(step) / 100.0), held)
+      if held is some(spot) and visited.last() != spot.number { visited.push(spot.number) }
+    }
+  }
+
+  expect visited == List.filled_by(18, number => number)
+}
+
+test "thread that hasn't been laid can't be held" {
+  trail = Trail { throws: throws(first_design, 0, 1), last_share: 0.5 }
+  start = Spot { number: 0, share: 0.0 }
+  expect trail.follow(along(trail.throws[0], 0.4), none) is not none
+  expect trail.follow(along(trail.throws[0], 0.6), none) is none
+  expect trail.slide(start, 1.0) == Spot { number: 0, share: 0.5 }
+  expect trail.slide(start, -1.0) == start
+  expect Trail { throws: [] }.slide(start, 1.0) is none
+}
