@@ -47,3 +47,22 @@ pub proof fn pegs_repeat(design: Design, weaver: Weaver, round: Int) {
   claim peg(design, weaver, round + design.rounds)
     == peg(design, weaver, round) + repeat_length(design.rounds)
 }
+
+// Nobody is left behind, or gets four rounds ahead.
+pub proof fn party_keeps_together(design: Design, weaver: Weaver, round: Int) {
+  require -1_000_000 <= round <= 1_000_000
+  claim round * round_length <= peg(design, weaver, round) < (round + 4) * round_length
+
+  lead_is_small(round + Int(weaver), design.habit(weaver).stroll, design.rounds)
+}
+
+proof fn lead_is_small(strolls: Int, stroll: Stroll, rounds: Rounds) {
+  require -2_000_000 <= strolls <= 2_000_000
+
+  spec lead = reached(strolls * stroll * pace, stroll, rounds) - strolls * round_length
+  claim 0 <= lead <= 3 * round_length
+
+  prove (strolls * stroll * pace).floor_div(rounds * stroll * pace) == strolls.floor_div(rounds)
+  prove (strolls * stroll * pace).floor_mod(rounds * stroll * pace)
+    == strolls.floor_mod(rounds) * stroll * pace
+}

@@ -1,0 +1,68 @@
+// One repeat of the endless cloth.
+//
+// The gorge has a first throw and a last, so a piece cut from it could be missing threads. A repeat
+// is woven afresh, from every throw that could reach it.
+import ./design { Design }
+import ./dye { DyePlan }
+import ./print { Patch, patches }
+import ./stroll { party_keeps_together, repeat_length, round_length }
+import ./thread { Curve, Throw, canyon_width, fineness, throw_at, throws, throws_a_repeat }
+import ./weavers { throws_a_round }
+
+// A throw strays less than this many rounds' lengths up the gorge, and down it.
+const strays_up = 2
+const strays_down = 6
+
+// The first throw that could reach these depths, and the one after the last.
+fn numbers_reaching(top: Int, bottom: Int) -> (Int, Int) {
+  (
+    (top.floor_div(round_length) - strays_down) * throws_a_round,
+    (bottom.floor_div(round_length) + strays_up + 1) * throws_a_round,
+  )
+}
+
+pub proof fn no_throw_is_missed(design: Design, top: i32, bottom: i32, number: Int, x: Int) {
+  require -1_000_000 <= number <= 1_000_000, 0 <= x <= canyon_width
+  claim if top * fineness <= throw_at(design, number).curve.fine_depth(x) <= bottom * fineness {
+    numbers_reaching(top, bottom).0 <= number < numbers_reaching(top, bottom).1
+  }
+
+  spec round = number.floor_div(throws_a_round)
+  party_keeps_together(design, design.route.thrower(number), round)
+  party_keeps_together(
+    design,
+    design.route.thrower(number + 1),
+    (number + 1).floor_div(throws_a_round),
+  )
+  hangs_near_its_pegs(
+    throw_at(design, number).curve,
+    round * round_length,
+    (round + 5) * round_length,
+    x,
+  )
+}
+
+proof fn hangs_near_its_pegs(curve: Curve, top: Int, bottom: Int, x: Int) {
+  require -1_000_000_000 <= top, bottom <= 1_000_000_000, 0 <= x <= canyon_width
+  require top <= curve.west <= bottom, top <= curve.east <= bottom
+  require -round_length <= curve.sag <= round_length
+  claim (top - round_length) * fineness <= curve.fine_depth(x) <= (bottom + round_length) * fineness
+}
+
+pub fn throws_reaching(design: Design, top: Int, bottom: Int) -> List<Throw> {
+  (first, end) = numbers_reaching(top, bottom)
+  throws(design, first, end - first)
+}
+
+// A space belongs to the repeat of the throw that it begins under. It lies between that throw and
+// its next copy, and so the first repeat's spaces are all between these depths.
+pub fn extent(design: Design) -> (Int, Int) {
+  (-strays_up * round_length, 2 * repeat_length(design.rounds) + strays_down * round_length)
+}
+
+// Each of the cloth's spaces, once.
+pub fn one_repeat(design: Design) -> List<Patch> {
+  (top, bottom) = extent(design)
+  all = patches(throws_reaching(design, top, bottom), DyePlan(design))
+  all.filter(patch => 0 <= patch.space.top[0].throw.number < throws_a_repeat(design))
+}
