@@ -2,10 +2,8 @@
 
 @palette { color: #d81b6f }
 
-:root, .dark {
+main.dark {
   --background: #14132f;
-  --sidebar: #14132f;
-  --primary-text: #ff9cc4;
   --card: #211f47;
   --popover: #211f47;
   --muted: #211f47;

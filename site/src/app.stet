@@ -1,4 +1,5 @@
 import widgets/tooltips
+import ./actions { Actions }
 import ./canyon { Canyon }
 import ./panel { Panel }
 import ./transport { Transport }
@@ -11,6 +12,7 @@ view Page() {
     </header>
     <div class="stage"><Canyon/><Transport/></div>
     <Panel/>
+    <Actions/>
     <tooltips.Tooltips/>
   </main>
 }

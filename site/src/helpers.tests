@@ -12,3 +12,10 @@ pub fn open_at(throws: Int, address: Str = "/") -> BrowserTab {
   tab.type("Throws woven", "{throws}")
   tab
 }
+
+pub fn export(tab: BrowserTab) -> Text {
+  tab.click("Export the cloth")
+  tab.click("Download SVG")
+  tab.click("Close")
+  tab.downloads().last()?.text() else panic("nothing was downloaded")
+}

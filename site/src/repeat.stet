@@ -4,6 +4,8 @@
 // is woven afresh, from every throw that could reach it.
 import ./design { Design }
 import ./dye { DyePlan }
+import ./marks { Mark, thread_marks }
+import ./paths { thread_path }
 import ./print { Patch, patches }
 import ./stroll { party_keeps_together, repeat_length, round_length }
 import ./thread { Curve, Throw, canyon_width, fineness, throw_at, throws, throws_a_repeat }
@@ -49,14 +51,14 @@ proof fn hangs_near_its_pegs(curve: Curve, top: Int, bottom: Int, x: Int) {
   claim (top - round_length) * fineness <= curve.fine_depth(x) <= (bottom + round_length) * fineness
 }
 
-pub fn throws_reaching(design: Design, top: Int, bottom: Int) -> List<Throw> {
+fn throws_reaching(design: Design, top: Int, bottom: Int) -> List<Throw> {
   (first, end) = numbers_reaching(top, bottom)
   throws(design, first, end - first)
 }
 
 // A space belongs to the repeat of the throw that it begins under. It lies between that throw and
 // its next copy, and so the first repeat's spaces are all between these depths.
-pub fn extent(design: Design) -> (Int, Int) {
+fn extent(design: Design) -> (Int, Int) {
   (-strays_up * round_length, 2 * repeat_length(design.rounds) + strays_down * round_length)
 }
 
@@ -65,4 +67,19 @@ pub fn one_repeat(design: Design) -> List<Patch> {
   (top, bottom) = extent(design)
   all = patches(throws_reaching(design, top, bottom), DyePlan(design))
   all.filter(patch => 0 <= patch.space.top[0].throw.number < throws_a_repeat(design))
+}
+
+// A tile draws those spaces at each of these depths, so what runs off one end comes in at the
+// other.
+pub fn shifts(design: Design) -> List<Int> {
+  (top, bottom) = extent(design)
+  length = repeat_length(design.rounds)
+  (first, last) = ((-bottom).ceil_div(length), (length - top).floor_div(length))
+  List.filled_by(last - first + 1, at => (first + at) * length)
+}
+
+// The thread comes in from above the tile and leaves below it, in one stroke.
+pub fn tile_thread(design: Design) -> List<Mark> {
+  passing = throws_reaching(design, 0, repeat_length(design.rounds))
+  thread_marks(thread_path(passing), design.palette)
 }

@@ -1,9 +1,8 @@
 // The exported file.
 import markup
 import ./design { Design }
-import ./marks { Mark, thread_marks }
-import ./paths { thread_path }
-import ./repeat { extent, one_repeat, throws_reaching }
+import ./marks { Mark }
+import ./repeat { one_repeat, shifts, tile_thread }
 import ./stroll { repeat_length }
 import ./thread { canyon_width }
 
@@ -13,6 +12,14 @@ const selvedge = 40
 pub table Layout | title: Str | width: Int {
   strip          | "Strips"   | canyon_width + 2 * selvedge
   mirrored       | "Mirrored" | 2 * canyon_width
+}
+
+// A transform for each strip in a tile.
+pub fn Layout.placings(self) -> List<Text> {
+  match self {
+    :strip => ["translate({selvedge})"]
+    :mirrored => ["translate(0)", "translate({@width}) scale(-1 1)"]
+  }
 }
 
 // The file's frame is exactly one tile, for use as an image. The tile is also a <pattern>, which
@@ -25,11 +32,11 @@ pub fn tile_svg(design: Design, layout: Layout) -> Text {
     <defs>
     {ground_dots(design)}
     <g id="spaces">{spaces(design)}</g>
-    <g id="strip">{copies(design)}<g id="thread">{thread(design)}</g></g>
+    <g id="strip">{shifts(design).map(copy_of_spaces)}<g id="thread">{paths(tile_thread(design))}</g></g>
     <pattern id="cloth" width="{width}" height="{height}" patternUnits="userSpaceOnUse">
     <rect x="-20" y="-20" width="{width + 40}" height="{height + 40}" fill="{design.palette.ink}"/>
     <rect width="{width}" height="{height}" fill="url(#ground)"/>
-    {arrangement(layout)}
+    {layout.placings().map(placing => copy_of_strip(placing))}
     </pattern>
     </defs>
     <rect x="{-3 * width}" y="{-3 * height}" width="{7 * width}" height="{7 * height}" fill="url(#cloth)"/>
@@ -66,26 +73,6 @@ fn spaces(design: Design) -> List<Html> {
   groups
 }
 
-// What runs off one end of the tile comes in at the other, as part of the next copy.
-fn copies(design: Design) -> List<Html> {
-  (top, bottom) = extent(design)
-  length = repeat_length(design.rounds)
-  var uses = List<Html>()
-  for repeat in (-bottom).ceil_div(length)..=(length - top).floor_div(length) {
-    uses.push("<use href=\"#spaces\" y=\"{repeat * length}\"/>")
-  }
+fn copy_of_spaces(shift: Int) -> Html { "<use href=\"#spaces\" y=\"{shift}\"/>" }
 
-  uses
-}
-
-fn thread(design: Design) -> List<Html> {
-  throws = throws_reaching(design, 0, repeat_length(design.rounds))
-  paths(thread_marks(thread_path(throws), design.palette))
-}
-
-fn arrangement(layout: Layout) -> Html {
-  match layout {
-    :strip => "<use href=\"#strip\" x=\"{selvedge}\"/>"
-    :mirrored => "<use href=\"#strip\"/><use href=\"#strip\" transform=\"translate({layout.width} 0) scale(-1 1)\"/>"
-  }
-}
+fn copy_of_strip(placing: Str) -> Html { "<use href=\"#strip\" transform=\"{placing}\"/>" }

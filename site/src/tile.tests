@@ -1,4 +1,5 @@
 import ./dye { DyePlan }
+import ./paths { thread_path }
 import ./patterns { first_design }
 import ./print { patches }
 import ./thread { throws }
@@ -15,7 +16,7 @@ test "a tile is one repeat long" {
 }
 
 test "the file's thread is one stroke, with both ends outside the tile" (design: Design) {
-  stroke = between(thread(design)[0].text(), ` d="`, `"`)
+  stroke = between(tile_svg(design, :strip), `id="thread"><path d="`, `"`)
   expect stroke.starts_with("M") and stroke.bytes.count(it => it == 'M') == 1
   expect stroke.contains(thread_path(throws(design, 0, design.rounds * 6))[1..])
   expect (between(stroke, " ", "Q").to_float() else panic("no start")) < 0.0

@@ -1,0 +1,43 @@
+import test_tabs { css }
+import ./helpers { export, open_at }
+
+with test_tabs
+
+test "the same settings give the same file, however they were reached" {
+  (direct, roundabout) = (open_at(0), open_at(13))
+  untouched = export(direct)
+  direct.type("Nia's slack", "3")
+  roundabout.type("Kofi throws to", "Ama")
+  roundabout.type("Nia's slack", "3")
+  roundabout.type("Kofi throws to", "Bisi")
+  expect export(direct) == export(roundabout)
+  expect export(direct) != untouched
+}
+
+test "the file has the marks that hang in the gorge, and those of the preview" {
+  tab = open_at(48)
+  file = export(tab)
+  tab.click("Export the cloth")
+  groups = file.split_text(`<g transform="translate(0 `).list()[1..]
+  expect groups.size == tab.count(css(".yardage .patch")) and groups.size > 10
+  for group in groups {
+    [_, path, _, dye, ..] =
+      group.split_text("<path").list()[2].split('"').list() else panic("no dye")
+    mark = "path[d='{path}'][fill='{dye}']"
+    expect tab.count(css(".dyed {mark}")) > 0 and tab.count(css(".yardage {mark}")) > 0
+  }
+}
+
+test "the tile is the size that the dialog says" {
+  (choice, width, name) = each(("Strips", 800, "strip"), ("Mirrored", 1440, "mirrored"))
+  tab = open_at(0)
+  tab.click("4 rounds")
+  tab.click("Export the cloth")
+  tab.click(choice)
+  expect tab.has_text(css("dialog"), "one tile of {width} × 960,")
+  tab.click("Download SVG")
+  expect tab.downloads().map(file => file.name) == ["one-thread-{name}.svg"]
+  expect tab.downloads()[0].text().contains("viewBox=\"0 0 {width} 960\"")
+  tab.press("escape")
+  expect tab.count(css("dialog")) == 0
+}

@@ -1,0 +1,47 @@
+// Tiles laid edge to edge, as the exported file lays them.
+import ./cloth { Marks, Printed }
+import ./design { Design }
+import ./repeat { one_repeat, shifts, tile_thread }
+import ./stroll { repeat_length }
+import ./tile { Layout }
+
+const width = 2880
+const height = 1560
+
+pub view Yardage(design: Design, layout: Layout, shows_joins: Bool) {
+  length = repeat_length(design.rounds)
+
+  <svg
+    class="yardage"
+    viewBox="0 0 {width} {height}"
+    width={width}
+    role="img"
+    aria-label="The cloth"
+  >
+    <defs>
+      <pattern id="ground" width="20" height="20" patternUnits="userSpaceOnUse">
+        for at in [5, 15] {
+          <circle cx={at} cy={at} r="2" fill={design.palette.color(2)}/>
+        }
+      </pattern>
+      <g id="spaces">
+        for patch in one_repeat(design) key patch.id() {
+          <Printed patch={patch} palette={design.palette}/>
+        }
+      </g>
+      <g id="strip">
+        for shift in shifts(design) { <use href="#spaces" y={shift}/> }
+        <Marks marks={tile_thread(design)}/>
+      </g>
+      <pattern id="cloth" width={layout.width} height={length} patternUnits="userSpaceOnUse">
+        <rect width={width} height={height} fill={design.palette.ink}/>
+        <rect width={width} height={height} fill="url(#ground)"/>
+        for placing in layout.placings() { <use href="#strip" transform={placing}/> }
+        if shows_joins {
+          <rect class="join" width={layout.width} height={length}/>
+        }
+      </pattern>
+    </defs>
+    <rect width={width} height={height} fill="url(#cloth)"/>
+  </svg>
+}
