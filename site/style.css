@@ -18,3 +18,5 @@ main.dark {
 }
 
 svg { stroke-linecap: round; stroke-linejoin: round }
+
+.toasts { --toasts-inset: auto 1rem 4.5rem auto }

@@ -1,11 +1,35 @@
+import widgets/shortcuts { Command }
+import widgets/toasts
 import widgets/tooltips
 import ./actions { Actions }
 import ./canyon { Canyon }
 import ./panel { Panel }
+import ./playback
+import ./studio
 import ./transport { Transport }
 
+type Shortcut = undo | redo | play_or_pause | one_throw
+
+const commands: List<Command<Shortcut>> = [
+  Command { id: :undo, label: "Undo", keys: "mod+z" },
+  Command { id: :redo, label: "Redo", keys: "mod+shift+z" },
+  Command { id: :play_or_pause, label: "Weave or pause", keys: "p" },
+  Command { id: :one_throw, label: "One throw", keys: "n" },
+]
+
+fn run(shortcut: Shortcut) {
+  match shortcut {
+    :undo => studio.undo()
+    :redo => studio.redo()
+    :play_or_pause => playback.play_or_pause()
+    :one_throw => playback.play_one_throw()
+  }
+}
+
 view Page() {
-  <main class="dark">
+  var listener = shortcuts.Listener()
+
+  <main class="dark" on.keydown={if @listener.press(event, commands) is some(id) { run(id) }}>
     <header>
       <h1>"One Thread " <em>"Across the Canyon"</em></h1>
       <p>"Six weavers share one shuttle. Change a habit, and see what opens down the gorge."</p>
@@ -13,6 +37,7 @@ view Page() {
     <div class="stage"><Canyon/><Transport/></div>
     <Panel/>
     <Actions/>
+    <toasts.ToastList/>
     <tooltips.Tooltips/>
   </main>
 }

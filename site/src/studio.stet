@@ -1,17 +1,62 @@
-// The design that's being worked on.
+// The design that's being worked on, its history, and its place in the address.
+import router
+import extra/undo { History }
+import widgets/toasts
 import ./design { Design, Habit, Rounds }
+import ./link
 import ./palettes { Palette }
 import ./patterns { first_design }
 import ./weavers { Weaver }
 
-pub var design = first_design
+pub var design = linked_design() else first_design
 
-pub fn choose(chosen: Design) { @design = chosen }
+// This lags behind while a slider is held, so that a whole drag is one step to undo.
+var settled = @design
+var history = History<Design>.new()
 
-pub fn set_habit(weaver: Weaver, habit: Habit) {
-  var changed = copy @design
-  changed.habit(weaver) = habit
-  choose(changed)
+pub live can_undo = @history.can_undo() or @design != @settled
+pub live can_redo = @history.can_redo() and @design == @settled
+
+fn linked_design() -> Design? { link.decode(try router.query("cloth")) }
+
+task report_damaged_link {
+  if router.query("cloth") is not none and linked_design() is none {
+    toasts.show("That link is frayed, so here's another cloth.", kind: :warning)
+  }
+}
+
+// Shows a change at once, as part of a step that `settle` will end.
+pub fn adjust(weaver: Weaver, habit: Habit) { @design.habit(weaver) = habit }
+
+pub fn settle() {
+  if @design == @settled { return }
+  @history.record(@settled)
+  keep()
+}
+
+fn keep() {
+  @settled = @design
+  put_in_address()
+}
+
+pub fn put_in_address() { router.replace("?cloth={link.encode(@design)}") }
+
+pub fn undo() {
+  settle()
+  @history.undo(edit @design)
+  keep()
+}
+
+pub fn redo() {
+  settle()
+  @history.redo(edit @design)
+  keep()
+}
+
+pub fn choose(chosen: Design) {
+  settle()
+  @design = chosen
+  settle()
 }
 
 pub fn aim(thrower: Weaver, catcher: Weaver) {

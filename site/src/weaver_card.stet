@@ -29,7 +29,8 @@ pub view WeaverCard(weaver: Weaver) {
         min={least_stroll}
         max={most_stroll}
         value={@habit.stroll}
-        on.input={studio.set_habit(weaver, Habit { ..@habit, stroll: value })}
+        on.input={studio.adjust(weaver, Habit { ..@habit, stroll: value })}
+        on.change={studio.settle()}
       />
       <span>"{@habit.stroll}"</span>
     </label>
@@ -41,7 +42,8 @@ pub view WeaverCard(weaver: Weaver) {
         min="0"
         max={most_slack}
         value={@habit.slack}
-        on.input={studio.set_habit(weaver, Habit { ..@habit, slack: value })}
+        on.input={studio.adjust(weaver, Habit { ..@habit, slack: value })}
+        on.change={studio.settle()}
       />
       <span>"{@habit.slack}"</span>
     </label>
@@ -50,7 +52,10 @@ pub view WeaverCard(weaver: Weaver) {
         type="checkbox"
         aria-label="{weaver.title} lobs it high"
         checked={@habit.lobs}
-        on.change={studio.set_habit(weaver, Habit { ..@habit, lobs: checked })}
+        on.change={
+          studio.adjust(weaver, Habit { ..@habit, lobs: checked })
+          studio.settle()
+        }
       />
       "Lobs it high"
     </label>

@@ -1,0 +1,64 @@
+import test_tabs { css, open_tab, wait }
+import ./helpers { export, open_at, thread }
+
+with test_tabs
+
+test "a reload and a copied link both weave the same cloth" {
+  tab = open_at(0)
+  tab.type("Bisi's stroll", "19")
+  tab.type("Ama throws to", "Tunde")
+  tab.click("Harmattan")
+  tab.click("3 rounds")
+  tab.click("Sefu lobs it high")
+  file = export(tab)
+  tab.reload()
+  expect export(tab) == file
+  tab.click("Copy a link")
+  query = (tab.copied() else "").cut('?').1 else panic("the link has no design")
+  expect export(open_tab("/?{query}", browser: "friend")) == file
+}
+
+test "a damaged link says so, and shows the first cloth" {
+  tab = open_at(6, address: "/?cloth=ama.10")
+  expect tab.is_visible("That link is frayed, so here's another cloth.")
+  expect thread(tab) == thread(open_at(6))
+}
+
+test "Undo and Redo go a change at a time, and skip what changed nothing" {
+  tab = open_at(6)
+  first = thread(tab)
+  tab.click("Market day")
+  expect tab.is_disabled("Undo")
+  tab.click("Ama lobs it high")
+  second = thread(tab)
+  tab.type("Ama's slack", "1")
+  tab.click("Undo")
+  expect thread(tab) == second
+  tab.press("ctrl+z")
+  expect thread(tab) == first and tab.is_disabled("Undo") and not tab.is_checked("Ama lobs it high")
+  tab.click("Redo")
+  expect thread(tab) == second
+  tab.click("4 rounds")
+  expect tab.is_disabled("Redo")
+}
+
+test "a whole drag of a slider is one step" {
+  tab = open_at(2)
+  before = tab.value("Ama's slack")
+  tab.point_at("Ama's slack", 50.0, 12.0)
+  tab.pointer_down()
+  for x in [35.0, 20.0, 0.0] { tab.point_at("Ama's slack", x, 12.0) }
+  tab.pointer_up()
+  expect tab.value("Ama's slack") == "0" and tab.address().contains("ama.10.0-")
+  tab.click("Undo")
+  expect tab.value("Ama's slack") == before and tab.is_disabled("Undo")
+}
+
+test "N plays one throw, and P plays on" {
+  tab = open_at(0)
+  tab.press("n")
+  wait(5s)
+  expect tab.texts(css(".count")) == ["1 of 72"]
+  tab.press("p")
+  expect tab.is_visible("Pause")
+}
