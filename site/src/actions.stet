@@ -28,8 +28,11 @@ pub view Actions() {
       <Icon name={icons.redo_2}/>
     </IconButton>
     <IconButton label="Copy a link" on.click={copy_link()}><Icon name={icons.link}/></IconButton>
+    <button class="ghost" on.click={studio.surprise()}>
+      <Icon name={icons.dices}/>"Surprise me"
+    </button>
     <button class="primary" on.click={@is_exporting = true}>
-      <Icon name={icons.scissors}/>"Export the cloth"
+      <Icon name={icons.scissors}/>"Export"
     </button>
   </footer>
   if @is_exporting { <ExportDialog on.close={@is_exporting = false}/> }

@@ -17,7 +17,7 @@ test "the same settings give the same file, however they were reached" {
 test "the file has the marks that hang in the gorge, and those of the preview" {
   tab = open_at(48)
   file = export(tab)
-  tab.click("Export the cloth")
+  tab.click("Export")
   groups = file.split_text(`<g transform="translate(0 `).list()[1..]
   expect groups.size == tab.count(css(".yardage .patch")) and groups.size > 10
   for group in groups {
@@ -32,7 +32,7 @@ test "the tile is the size that the dialog says" {
   (choice, width, name) = each(("Strips", 800, "strip"), ("Mirrored", 1440, "mirrored"))
   tab = open_at(0)
   tab.click("4 rounds")
-  tab.click("Export the cloth")
+  tab.click("Export")
   tab.click(choice)
   expect tab.has_text(css("dialog"), "one tile of {width} × 960,")
   tab.click("Download SVG")

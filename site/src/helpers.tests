@@ -14,7 +14,7 @@ pub fn open_at(throws: Int, address: Str = "/") -> BrowserTab {
 }
 
 pub fn export(tab: BrowserTab) -> Text {
-  tab.click("Export the cloth")
+  tab.click("Export")
   tab.click("Download SVG")
   tab.click("Close")
   tab.downloads().last()?.text() else panic("nothing was downloaded")

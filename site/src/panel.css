@@ -13,3 +13,5 @@ h2 small { margin-left: 8px; color: var(--muted-foreground); font-size: 0.75rem;
 .dyes { display: flex; gap: 0; width: 42px; height: 28px; overflow: hidden; border-radius: 6px }
 .dyes span { flex: 1; height: 100% }
 .dyes[aria-pressed="true"] { box-shadow: var(--chosen) }
+
+.tally span { padding: 3px 10px; border-radius: 1rem; background: var(--card); font-size: 0.8rem }

@@ -1,6 +1,9 @@
 // The settings, beside the canyon.
 import ./design { Rounds }
 import ./palettes { Palette }
+import ./pattern_picker { Patterns }
+import ./repeat { one_repeat }
+import ./spaces { Shape }
 import ./studio
 import ./weaver_card { WeaverCard }
 import ./weavers { Weaver }
@@ -9,14 +12,16 @@ const round_choices: List<Rounds> = [2, 3, 4]
 
 pub view Panel() {
   <aside aria-label="Settings">
+    <Patterns/>
     <Weavers/>
     <Cloth/>
+    <Tally/>
   </aside>
 }
 
 view Weavers() {
   <section>
-    <h2>"The weavers" <small>"west rim on the left, east on the right"</small></h2>
+    <h2>"The weavers" <small>"paces between catches, hands of slack"</small></h2>
     <div class="weavers">
       for weaver in Weaver.all { <WeaverCard weaver={weaver}/> }
     </div>
@@ -60,4 +65,15 @@ view Cloth() {
       </div>
     </div>
   </section>
+}
+
+view Tally() {
+  live shapes = one_repeat(studio.design).map(patch => patch.space.shape())
+
+  <div class="setting tally">
+    <h2>"In each repeat"</h2>
+    for shape in Shape.all {
+      <span>{@shapes.count(found => found == shape).with_noun(shape.one, shape.many)}</span>
+    }
+  </div>
 }

@@ -1,5 +1,5 @@
 import test_tabs { css, open_tab }
-import ./helpers { thread }
+import ./helpers { open_at, thread }
 
 with test_tabs
 
@@ -32,4 +32,40 @@ test "other dyes color the same thread" {
   expect tab.count(green) == 0
   tab.click("Hibiscus")
   expect tab.count(green) > 0 and thread(tab) == before
+}
+
+test "one weaver's slack opens a new family of shapes, all down the gorge" {
+  taut = "ama.10.0-kofi.10.0-bisi.10.0-tunde.10.0-nia.10.0-sefu.10.0-3-market"
+  tab = open_at(72, address: "/?cloth={taut}")
+  expect tab.texts(css(".tally span")) == ["0 eyes", "0 scales", "0 leaves"]
+  expect tab.count(css(".dyed .patch")) == 0
+
+  // Ama's throw now dips under Kofi's, once a round.
+  tab.type("Ama's slack", "5")
+  expect tab.texts(css(".tally span")) == ["3 eyes", "0 scales", "0 leaves"]
+  expect tab.count(css(".dyed .patch")) == 12
+
+  // It also goes under Bisi's and out again, and each of the three crossings closes a space.
+  tab.type("Ama's slack", "10")
+  expect tab.count(css(".dyed .patch")) == 36
+}
+
+test "a pattern is marked for as long as it's unchanged" {
+  tab = open_at(6)
+  chosen = css(".pattern[aria-pressed=true]")
+  expect tab.texts(chosen) == ["Watchers"]
+  tab.click("Shoal")
+  expect tab.texts(chosen) == ["Shoal"] and tab.value("Tunde's slack") == "24"
+  tab.type("Tunde's slack", "23")
+  expect tab.count(chosen) == 0
+}
+
+test "a surprise keeps the dyes, and can be undone" {
+  tab = open_at(6)
+  tab.click("Hibiscus")
+  before = thread(tab)
+  tab.click("Surprise me")
+  expect thread(tab) != before and tab.address().ends_with("-hibiscus")
+  tab.click("Undo")
+  expect thread(tab) == before
 }

@@ -65,6 +65,10 @@ pub fn aim(thrower: Weaver, catcher: Weaver) {
   choose(changed)
 }
 
+pub fn surprise() {
+  choose(patterns.surprise(Random.below(1_000_000_000), @design.palette))
+}
+
 pub fn set_rounds(rounds: Rounds) { choose(Design { ..@design, rounds }) }
 
 pub fn set_palette(palette: Palette) { choose(Design { ..@design, palette }) }
