@@ -28,8 +28,8 @@ pub view Actions() {
       <Icon name={icons.redo_2}/>
     </IconButton>
     <IconButton label="Copy a link" on.click={copy_link()}><Icon name={icons.link}/></IconButton>
-    <button class="ghost" on.click={studio.surprise()}>
-      <Icon name={icons.dices}/>"Surprise me"
+    <button class="ghost" aria-label="Surprise me" on.click={studio.surprise()}>
+      <Icon name={icons.dices}/><span>"Surprise me"</span>
     </button>
     <button class="primary" on.click={@is_exporting = true}>
       <Icon name={icons.scissors}/>"Export"

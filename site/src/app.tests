@@ -1,9 +1,52 @@
-import test_tabs { css, open_tab }
+import test_tabs { BrowserTab, css, open_blank_tab, open_tab, wait }
+import ./helpers { open_at, thread }
 
-test "the whole gorge is drawn by one stroke" with test_tabs {
+with test_tabs
+
+test "the whole gorge is drawn by one stroke" {
   tab = open_tab("/")
   tab.click("Skip to the end")
-  path = tab.attribute(css(".thread path:last-child"), "d") else ""
-  expect path.bytes.count(it => it == 'M') == 1
-  expect path.bytes.count(it => it == 'Q') == 72
+  expect thread(tab).bytes.count(it => it == 'M') == 1
+  expect thread(tab).bytes.count(it => it == 'Q') == 72
+}
+
+fn shows_shuttle(tab: BrowserTab) -> Bool {
+  tab.bounding_box(css(".shuttle")).overlaps(tab.bounding_box(css(".gorge")))
+}
+
+test "the view keeps up with the shuttle, except while someone is looking elsewhere" {
+  tab = open_at(60)
+  tab.click("Weave")
+  expect shows_shuttle(tab)
+  tab.scroll_by(css(".gorge"), 0.0, -1500.0)
+  wait(7s)
+  expect not shows_shuttle(tab)
+  tab.click("Keep up with the weavers")
+  expect shows_shuttle(tab)
+}
+
+test "a skip goes to the shuttle at once, even just after the thread was pointed at" {
+  tab = open_at(1)
+  tab.point_at(css(".weaving"), 360.0, 248.0)
+  expect tab.count(css(".bead")) == 1
+  tab.click("Skip to the end")
+  expect shows_shuttle(tab)
+}
+
+test "on a phone, the page fits and a finger can pick up the thread" {
+  tab = open_blank_tab()
+  tab.add_touch_screen()
+  tab.resize(360, 740)
+  tab.visit("/")
+  tab.type("Throws woven", "1")
+  expect not tab.overflows_horizontally(css("html"))
+    and not tab.overflows_horizontally(css("aside"))
+  tab.finger_down(css(".weaving"), 360.0, 248.0)
+  tab.finger_up()
+  expect tab.texts(css(".caption")) == ["Throw 1, from Ama to Kofi"]
+}
+
+test "nothing that's pressed at random breaks the page" {
+  set_time_limit(120s)
+  open_at(8).run_random_steps(60)
 }

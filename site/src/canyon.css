@@ -5,8 +5,9 @@
 .layers { display: grid; width: min(100%, 94dvh); margin: auto; overflow: visible clip }
 .layers > svg { grid-area: 1 / 1; width: 100%; overflow: visible; will-change: transform }
 
-.land { transition: filter 0.5s }
-.dimmed { filter: brightness(0.66) }
+.land, .gorge { transition: filter 0.5s, background-color 0.5s }
+.dimmed { filter: brightness(0.75) }
+.gorge:has(.dimmed) { background: color-mix(in srgb, #e4b27e 75%, black) }
 
 /* A finger that goes sideways follows the thread, and one that goes up or down scrolls. */
 .weaving { outline: none; touch-action: pan-y pinch-zoom; user-select: none }

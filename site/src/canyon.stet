@@ -33,7 +33,7 @@ pub view Canyon() {
   </div>
   <div class="notices">
     if not playback.is_following {
-      <button class="small" on.click={playback.follow()}>"Back to the weavers"</button>
+      <button class="small" on.click={playback.follow()}>"Keep up with the weavers"</button>
     }
     <tracer.Caption/>
   </div>
@@ -123,9 +123,9 @@ view Lookout() {
 
   <rect
     id="lookout"
-    y={@depths[0] - 60.0}
+    y={@depths[0] - 140.0}
     width="1"
-    height={@depths[2] - @depths[0] + 280.0}
+    height={@depths[2] - @depths[0] + 360.0}
     fill="none"
   />
 }

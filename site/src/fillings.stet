@@ -93,20 +93,25 @@ fn spots(space: Space, radius: F64, inks: Inks) -> List<Mark> {
   [Mark { path: outer, fill: cotton }, Mark { path: inner, fill: inks.accent }]
 }
 
-// Pairs of blades that lean away from a dotted midrib.
+// Pairs of blades that lean away from a dotted midrib. Their dye just misses the shape that was
+// waxed.
 fn veins(space: Space, inks: Inks) -> List<Mark> {
-  var blades = ""
+  var waxed = "", dyed = ""
   for x in stations(space, 19.0) {
     (top, bottom) = rung(space, x) else continue
     room = room_at(space, inside(space, x))
     root = inside(space, x - room * 0.65)
     if room < 12.0 or room_at(space, root) < 10.0 { continue }
     girth = min(room * 0.3, 9.0)
-    blades.add(petal(root.plus(0.0, -4.0), top, girth) + petal(root.plus(0.0, 4.0), bottom, girth))
+    for (stalk, tip) in [(root.plus(0.0, -4.0), top), (root.plus(0.0, 4.0), bottom)] {
+      waxed.add(petal(stalk, tip, girth))
+      dyed.add(petal(stalk.plus(2.0, 0.0), tip.plus(2.0, 0.0), girth))
+    }
   }
 
   [
-    Mark { path: blades, fill: inks.accent },
+    Mark { path: waxed, fill: cotton },
+    Mark { path: dyed, fill: inks.accent },
     Mark { path: dotted_line(space, 0.5), fill: inks.fine },
   ]
 }

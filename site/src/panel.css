@@ -15,3 +15,7 @@ h2 small { margin-left: 8px; color: var(--muted-foreground); font-size: 0.75rem;
 .dyes[aria-pressed="true"] { box-shadow: var(--chosen) }
 
 .tally span { padding: 3px 10px; border-radius: 1rem; background: var(--card); font-size: 0.8rem }
+
+@media (max-width: 27rem) {
+  aside { padding: 8px 8px 16px }
+}

@@ -8,8 +8,8 @@ import ./paths { Point, outline }
 import ./spaces { Space, closed_spaces }
 import ./thread { Throw }
 
-// The dye lands a little out of register, and leaves a sliver of bare cotton.
-const slip = Point { x: 1.5, y: 4.2 }
+// The dye lands a little out of register, and a sliver of the one under it shows.
+const slip = Point { x: 2.0, y: 5.0 }
 
 pub data Patch { space: Space, vat: Vat }
 
@@ -31,7 +31,7 @@ pub fn Patch.marks(self, palette: Palette) -> List<Mark> {
   space = @space.raised(@origin())
   fine = if is_dark(@vat) { cotton } else { palette.ink }
   dyed: List<Mark> = [
-    Mark { path: outline(space), fill: cotton },
+    Mark { path: outline(space), fill: palette.accent(@vat) },
     Mark { path: outline(space, slip), fill: palette.color(@vat) },
   ]
 

@@ -16,11 +16,12 @@ test "no space is so thin that its marks go wrong" (design: Design) {
   }
 }
 
-test "a roomy space has cotton, slipped dye, a filling and crackle" {
+test "a roomy space has an undercoat, slipped dye, a filling and crackle" {
   found = patches(throws(first_design, 0, 6), DyePlan(first_design))
   patch = found.max_by(it => it.space.width()) else panic("nothing was closed")
   marks = patch.marks(:market)
-  expect marks[0].fill == cotton and marks[1].fill == Palette.market.color(patch.vat)
+  expect marks[0].fill == Palette.market.accent(patch.vat)
+  expect marks[1].fill == Palette.market.color(patch.vat)
   expect marks[1].path != marks[0].path
   expect marks.size >= 4 and marks[marks.size - 1].width < 1.0
 }

@@ -1,5 +1,6 @@
 // The canyon from above: three ledges on each side, then terraces stepping down to the river.
-import ./paths { Point }
+import random
+import ./paths { Point, petal }
 import ./thread { canyon_width }
 
 const middle = F64(canyon_width) / 2.0
@@ -38,10 +39,30 @@ fn bank_line(terrace: Terrace, side: F64) -> List<Text> {
   List.filled_by(280, step => bank(terrace, side, F64(step * 18 - 500)).text())
 }
 
+// Tufts of aloe, scattered over the land behind the ledges.
+fn aloes() -> Text {
+  var rng = random.new(6), path = ""
+  for tuft in 0..150 {
+    side = if tuft % 2 == 0 { -1.0 } else { 1.0 }
+    root = Point {
+      x: middle + side * (middle + 185.0 + 700.0 * rng.float().powi(2)),
+      y: F64(tuft * 29 - 280),
+    }
+
+    size = 14.0 + 14.0 * rng.float()
+    for angle in [-1.25, -0.62, 0.0, 0.62, 1.25] {
+      path.add(petal(root, root.plus(size * angle.sin(), -size * angle.cos()), size / 5.0))
+    }
+  }
+
+  path
+}
+
 pub view Scenery() {
   for at, terrace in terraces key at {
     banks = bank_line(terrace, -1.0) + bank_line(terrace, 1.0).reversed()
     <path d="M{banks.join(" ")}Z" fill={terrace.color}/>
   }
+  <path d={aloes()} fill="#8f8450"/>
   <path class="ripples" d="M{bank_line(terraces[terraces.size - 1], 0.2).join(" ")}"/>
 }

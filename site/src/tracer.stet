@@ -33,7 +33,10 @@ pub action slide(shares: F64) {
   Window.scroll_into_view("bead")
 }
 
-pub fn let_go() { @chosen = none }
+pub fn let_go() {
+  @chosen = none
+  steady.stop()
+}
 
 pub view Highlight() {
   spot = @held else return
@@ -66,11 +69,13 @@ view NameTag(throw: Throw) {
 }
 
 pub view Caption() {
+  live is_bare = gorge.trail.throws.is_empty()
+
   <p class="caption" role="status">
     if @held is some(spot) {
       throw = gorge.trail.throws[spot.number]
       "Throw {throw.number + 1}, from {throw.thrower.title} to {throw.catcher.title}"
-    } else if gorge.trail.throws.is_empty() {
+    } else if @is_bare {
       "Ama has the shuttle, and is ready to throw"
     } else {
       "Point at the thread to follow it from hand to hand"

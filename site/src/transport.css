@@ -9,3 +9,8 @@ select { width: auto }
   .transport { gap: 8px; padding: 4px 8px }
   .count { display: none }
 }
+
+/* The slider goes back to the start too, and needs the room. */
+@media (max-width: 27rem) {
+  .restart { display: none }
+}

@@ -7,7 +7,7 @@ import ./weaving { throws_in_gorge }
 pub view Transport() {
   <div class="transport" role="group" aria-label="Weaving">
     <div class="buttons">
-      <IconButton label="Back to the start" on.click={playback.skip_to(0)}>
+      <IconButton class="restart" label="Back to the start" on.click={playback.skip_to(0)}>
         <Icon name={icons.rotate_ccw}/>
       </IconButton>
       <IconButton

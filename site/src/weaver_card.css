@@ -20,4 +20,9 @@ label { color: inherit; font: inherit }
 .dial > * { grid-area: auto }
 .dial input { width: 100%; height: 24px; min-height: 0; margin: 0 }
 .dial span { color: var(--foreground); font-variant-numeric: tabular-nums; text-align: end }
-.lob { min-height: 24px; align-items: center }
+.lob { padding-block: 3px }
+
+@media (max-width: 27rem) {
+  .who { gap: 4px }
+  .who strong { font-size: 1rem }
+}
