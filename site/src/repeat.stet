@@ -31,6 +31,8 @@ pub proof fn no_throw_is_missed(design: Design, top: i32, bottom: i32, number: I
 
   spec round = number.floor_div(throws_a_round)
   party_keeps_together(design, design.route.thrower(number), round)
+
+  // The catcher may be in the next round already.
   party_keeps_together(
     design,
     design.route.thrower(number + 1),

@@ -63,6 +63,4 @@ proof fn lead_is_small(strolls: Int, stroll: Stroll, rounds: Rounds) {
   claim 0 <= lead <= 3 * round_length
 
   prove (strolls * stroll * pace).floor_div(rounds * stroll * pace) == strolls.floor_div(rounds)
-  prove (strolls * stroll * pace).floor_mod(rounds * stroll * pace)
-    == strolls.floor_mod(rounds) * stroll * pace
 }

@@ -89,7 +89,7 @@ pub proof fn throws_repeat(design: Design, number: Int) {
   claim again.curve.east == throw.curve.east + repeat_length(design.rounds)
 
   catches_repeat(design, number)
-  catches_repeat(design, number + 1)
+  catches_repeat(design, number + 1)  // This is the other end of the throw.
 }
 
 proof fn catches_repeat(design: Design, number: Int) {
@@ -99,6 +99,5 @@ proof fn catches_repeat(design: Design, number: Int) {
   claim design.route.thrower(later) == design.route.thrower(number)
   claim peg_before(design, later) == peg_before(design, number) + repeat_length(design.rounds)
 
-  prove later.floor_div(6) == number.floor_div(6) + design.rounds
   pegs_repeat(design, design.route.thrower(number), number.floor_div(6))
 }
