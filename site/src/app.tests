@@ -10,6 +10,18 @@ test "the whole gorge is drawn by one stroke" {
   expect thread(tab).bytes.count(it => it == 'Q') == 72
 }
 
+test "dye is drawn under the thread that closes it off" {
+  // Only Bisi leaves slack. Her peg is at 80, and Tunde's throw back, to Nia's at 160, tops the
+  // eye.
+  tab = open_at(
+    4,
+    address: "/?cloth=ama.10.0-kofi.10.0-bisi.10.5-tunde.10.0-nia.10.0-sefu.10.0-2-market",
+  )
+  expect tab.attribute(css(".dyed .patch"), "transform") == "translate(0 160)"
+  outline = tab.attribute(css(".dyed .patch path:first-child"), "d") else ""
+  expect outline.starts_with("M288.5 -16.0Q504.0 -28.0 719.5 -40.0Q")
+}
+
 fn shows_shuttle(tab: BrowserTab) -> Bool {
   tab.bounding_box(css(".shuttle")).overlaps(tab.bounding_box(css(".gorge")))
 }

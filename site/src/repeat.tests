@@ -1,4 +1,5 @@
 import ./design { Habit }
+import ./patterns { surprise }
 
 test "more throws on either side would change nothing in a repeat" (design: Design) {
   all = patches(throws(design, -72, 192), DyePlan(design))
@@ -14,6 +15,17 @@ test "a repeat's spaces keep within its extent, at the most extreme settings" {
     for x in patch.space.west()..=patch.space.east() {
       (upper, lower) = patch.space.fine_span(x)
       expect top * fineness < upper < lower < bottom * fineness
+    }
+  }
+}
+
+test "a tile has every copy of a space that reaches it" (seed: u16) {
+  design = surprise(seed, :market)
+  (length, drawn) = (design.rounds * 240, shifts(design))
+  for patch in one_repeat(design) {
+    (top, bottom) = patch.space.fine_span(patch.space.heart().0)
+    for depth in [top, bottom] {
+      expect drawn.has(-depth.floor_div(length * fineness) * length)
     }
   }
 }

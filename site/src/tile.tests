@@ -15,6 +15,17 @@ test "a tile is one repeat long" {
     == "0 0 1440 720"
 }
 
+test "the pattern is the size of the frame, and its strips fill it" {
+  (layout, size, placings) = each(
+    (Layout.strip, `width="800" height="480"`, "translate(40)"),
+    (Layout.mirrored, `width="1440" height="480"`, "translate(0), translate(1440) scale(-1 1)"),
+  )
+  pattern = between(tile_svg(first_design, layout), `<pattern id="cloth" `, "</pattern>")
+  expect pattern.starts_with(size)
+  expect pattern.split_text(`transform="`).list()[1..].map(it => it.cut('"').0).join(", ")
+    == placings
+}
+
 test "the file's thread is one stroke, with both ends outside the tile" (design: Design) {
   stroke = between(tile_svg(design, :strip), `id="thread"><path d="`, `"`)
   expect stroke.starts_with("M") and stroke.bytes.count(it => it == 'M') == 1

@@ -1,5 +1,5 @@
 import test_tabs { css, wait }
-import ./helpers { open_at }
+import ./helpers { open_at, thread }
 
 with test_tabs
 
@@ -20,6 +20,11 @@ test "the keys follow the thread through all six pairs of hands" {
     "Throw 6, from Sefu to Ama",
   ]
   expect tab.texts(css(".tag text")) == ["Ama", "Kofi", "Bisi", "Tunde", "Nia", "Sefu"]
+
+  // The throw that's lit most is the first piece of the thread, in Ama's pink.
+  lit = css(".lit.held path:last-child")
+  expect thread(tab).starts_with(tab.attribute(lit, "d") else "nothing")
+  expect tab.attribute(lit, "stroke") == "#ff5c9d"
 }
 
 test "with no thread, there's nothing to follow" {
