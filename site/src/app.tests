@@ -19,7 +19,7 @@ test "dye is drawn under the thread that closes it off" {
   )
   expect tab.attribute(css(".dyed .patch"), "transform") == "translate(0 160)"
   outline = tab.attribute(css(".dyed .patch path:first-child"), "d") else ""
-  expect outline.starts_with("M288.5 -16.0Q504.0 -28.0 719.5 -40.0Q")
+  expect outline.starts_with("M288.5 -16.0Q504.0 -28.0 719.5 -40.0L")
 }
 
 fn shows_shuttle(tab: BrowserTab) -> Bool {

@@ -42,18 +42,15 @@ pub fn thread_path(throws: [Throw], last_share: F64 = 1.0) -> Text {
 // A corner lies somewhere between two columns, so an edge runs half a column past each end.
 fn ends(edge: Edge) -> (F64, F64) { (F64(edge.from) - 0.5, F64(edge.to) + 0.5) }
 
+fn side(curve: Curve, from: F64, to: F64, shift: Point) -> Text {
+  point_on(curve, from).plus(shift.x, shift.y).text() + arc(curve, from, to, shift)
+}
+
+// Each side starts on its own throw, so a tiny line takes up the difference at each corner.
 pub fn outline(space: Space, shift: Point = no_shift) -> Text {
-  tip = point_on(space.top[0].throw.curve, ends(space.top[0]).0)
-  var path = "M{tip.plus(shift.x, shift.y).text()}"
-  for edge in space.top {
-    path.add(arc(edge.throw.curve, ends(edge).0, ends(edge).1, shift))
-  }
-
-  for edge in reverse space.bottom {
-    path.add(arc(edge.throw.curve, ends(edge).1, ends(edge).0, shift))
-  }
-
-  path + "Z"
+  out = space.top.map(edge => side(edge.throw.curve, ends(edge).0, ends(edge).1, shift))
+  home = space.bottom.map(edge => side(edge.throw.curve, ends(edge).1, ends(edge).0, shift))
+  "M{(out + home.reversed()).join("L")}Z"
 }
 
 pub fn disc(center: Point, radius: F64) -> Text {

@@ -23,5 +23,5 @@ test "the thread is one stroke, which ends at the shuttle" {
 
 test "an outline goes out along the top and back along the bottom" {
   eye = closed_spaces([over, back])[0]
-  expect outline(eye) == "M0.5 0.0Q360.0 20.0 719.5 40.0Q360.0 219.7 0.5 0.3Z"
+  expect outline(eye) == "M0.5 0.0Q360.0 20.0 719.5 40.0L719.5 40.2Q360.0 219.7 0.5 0.3Z"
 }

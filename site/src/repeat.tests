@@ -6,15 +6,18 @@ test "more throws on either side would change nothing in a repeat" (design: Desi
   expect one_repeat(design) == all.filter(patch => 0 <= patch.id().0 < design.rounds * 6)
 }
 
-test "a repeat's spaces keep within its extent, at the most extreme settings" {
+test "a repeat's spaces keep within its extent and its copies, at the most extreme settings" {
   far = Habit { stroll: 20, slack: 24, lobs: each(false, true) }
   near = Habit { stroll: each(10, 20), slack: 24, lobs: each(false, true) }
-  design = Design { habits: [far, near, near, far, near, far], rounds: each(2, 4) }
+  habits = each([far, near, near, far, near, far], [near, near, near, far, far, near])
+  design = Design { habits, rounds: each(2, 4) }
   (top, bottom) = extent(design)
+  (length, drawn) = (design.rounds * 240, shifts(design))
   for patch in one_repeat(design) {
     for x in patch.space.west()..=patch.space.east() {
       (upper, lower) = patch.space.fine_span(x)
       expect top * fineness < upper < lower < bottom * fineness
+      expect drawn.has(-lower.floor_div(length * fineness) * length)
     }
   }
 }

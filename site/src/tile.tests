@@ -1,4 +1,5 @@
 import ./dye { DyePlan }
+import ./link
 import ./paths { thread_path }
 import ./patterns { first_design }
 import ./print { patches }
@@ -39,7 +40,7 @@ test "the file's thread is one stroke, with both ends outside the tile" (design:
 fn number(text: Str) -> F64 { text.to_float() else panic("{text} isn't a number") }
 
 fn points(path: Str) -> List<F64> {
-  path[1..].replace("Q", " ").replace("Z", "").words().list().map(it => number(it))
+  path.replace("M", "").replace("Q", " ").replace("Z", "").words().list().map(it => number(it))
 }
 
 // The depths at which a chain of quadratic curves passes a column.
@@ -59,20 +60,24 @@ fn depths_at(points: [F64], x: F64) -> List<F64> {
   depths
 }
 
-data Drawn { outline: List<F64>, shift: F64, dye: Text }
+data Drawn { sides: List<List<F64>>, shift: F64, dye: Text }
 
 fn drawn_spaces(file: Str) -> List<Drawn> {
   shifts = file.split_text(`href="#spaces" y="`).list()[1..].map(rest => number(rest.cut('"').0))
   file.split_text(`<g transform="translate(0 `).list()[1..].flat_map(group => {
-    (origin, outline) = (number(group.cut(')').0), points(between(group, ` d="`, `"`)))
+    origin = number(group.cut(')').0)
+    sides = between(group, ` d="`, `"`).split('L').list().map(side => points(side))
     dye = between(group.split_text("<path").list()[2], `fill="`, `"`)
-    shifts.map(shift => Drawn { outline, shift: origin + shift, dye })
+    shifts.map(shift => Drawn { sides, shift: origin + shift, dye })
   })
 }
 
 fn dyes_at(drawn: [Drawn], x: Int, y: Int) -> List<Text> {
   drawn
-    .filter(it => depths_at(it.outline, F64(x)).count(depth => depth + it.shift < F64(y)) == 1)
+    .filter(it => {
+      depths = it.sides.flat_map(side => depths_at(side, F64(x)))
+      depths.count(depth => depth + it.shift < F64(y)) == 1
+    })
     .map(it => it.dye)
 }
 
@@ -80,6 +85,15 @@ test "both edges of the tile have the thread and the dyes of an uncut cloth" (
   design: Design,
   layout: Layout,
 ) {
+  expect_no_seam(design, layout)
+}
+
+test "they do where the seam passes just inside the tip of a space" {
+  turns = "ama.10.0-kofi.10.0-nia.18.14-sefu.14.0-bisi.10.0-tunde.10.0"
+  expect_no_seam(link.decode("{turns}-4-vat") else panic("that's no design"), :mirrored)
+}
+
+fn expect_no_seam(design: Design, layout: Layout) {
   file = tile_svg(design, layout)
   (drawn, stroke) = (drawn_spaces(file), points(between(file, `id="thread"><path d="`, `"`)))
   uncut = throws(design, -72, 144)
