@@ -1,5 +1,7 @@
 import ./design { Design }
 import ./patterns { first_design }
+import ./plain_dye { counted_vat }
+import ./repeat { one_repeat }
 import ./thread { throws, throws_a_repeat }
 
 fn printed(design: Design, first: Int) -> List<List<Mark>> {
@@ -29,4 +31,44 @@ test "a roomy space has an undercoat, slipped dye, a filling and crackle" {
 test "each patch has an id of its own" (design: Design) {
   found = patches(throws(design, 0, 18), DyePlan(design))
   expect Set.of(found.map(patch => patch.id())).size == found.size
+}
+
+test "a finished space has the vat that counting the throws above it gives" (design: Design) {
+  for patch in one_repeat(design) {
+    for tip in [patch.space.west(), patch.space.east()] {
+      (top, bottom) = patch.space.fine_span(tip)
+      expect patch.vat == counted_vat(design, tip, top)
+      expect patch.vat == counted_vat(design, tip, bottom - 1)
+    }
+  }
+}
+
+test "an unfinished space already has the vat that its middle will keep" (
+  design: Design,
+  count: u8,
+) {
+  for patch in patches(throws(design, 0, 12 - count % 12), DyePlan(design)) {
+    x = (patch.space.west() + patch.space.east()) / 2
+    (top, bottom) = patch.space.fine_span(x)
+    expect patch.vat == counted_vat(design, x, top + (bottom - top) / 2)
+  }
+}
+
+test "finished spaces with one thread between them are different colors" (design: Design) {
+  (found, laid) = (one_repeat(design), throws(design, -48, 132))
+  for upper in found {
+    x = (upper.space.west() + upper.space.east()) / 2
+    border = upper.space.fine_span(x).1
+    if laid.count(throw => throw.curve.fine_depth(x) == border) > 1 { continue }
+    for lower in found {
+      if lower.space.west() <= x <= lower.space.east() and lower.space.fine_span(x).0 == border {
+        expect design.palette.color(lower.vat) != design.palette.color(upper.vat)
+      }
+    }
+  }
+}
+
+test "the first cloth is printed in indigo, ochre and hot pink" {
+  dyes = one_repeat(first_design).map(patch => "{patch.marks(first_design.palette)[1].fill}")
+  for dye in ["#222a80", "#e9a114", "#f2247f"] { expect dyes.has(dye) }
 }

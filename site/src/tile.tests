@@ -1,8 +1,8 @@
-import ./dye { DyePlan }
 import ./link
 import ./paths { thread_path }
 import ./patterns { first_design }
-import ./print { patches }
+import ./plain_dye { counted_vat }
+import ./spaces { closed_spaces }
 import ./thread { throws }
 
 fn between(text: Str, start: Str, end: Str) -> Text {
@@ -97,14 +97,14 @@ fn expect_no_seam(design: Design, layout: Layout) {
   file = tile_svg(design, layout)
   (drawn, stroke) = (drawn_spaces(file), points(between(file, `id="thread"><path d="`, `"`)))
   uncut = throws(design, -72, 144)
-  uncut_patches = patches(uncut, DyePlan(design))
+  uncut_spaces = closed_spaces(uncut)
 
   for x in 3..720 by 23 {
     depths = uncut.map(throw => throw.curve.depth(F64(x))).filter(depth => depth.abs() < 100.0)
-    on_seam = uncut_patches.filter(
-      it => it.space.west() <= x <= it.space.east()
-        and it.space.fine_span(x).0 < 0 < it.space.fine_span(x).1
+    on_seam = uncut_spaces.filter(
+      it => it.west() <= x <= it.east() and it.fine_span(x).0 < 0 < it.fine_span(x).1
     )
+    dye = design.palette.color(counted_vat(design, x, 0))
     for edge in [0, design.rounds * 240] {
       for depth in depths {
         expect depths_at(stroke, F64(x)).any(it => (it - F64(edge) - depth).abs() < 0.1)
@@ -112,7 +112,7 @@ fn expect_no_seam(design: Design, layout: Layout) {
 
       // The file's numbers are rounded to a tenth, which only matters right under the thread.
       if depths.any(depth => depth.abs() < 0.1) { continue }
-      expect dyes_at(drawn, x, edge) == on_seam.map(it => "{design.palette.color(it.vat)}")
+      expect dyes_at(drawn, x, edge) == on_seam.map(_ => "{dye}")
     }
   }
 }
