@@ -2,8 +2,10 @@ import ./link
 import ./paths { thread_path }
 import ./patterns { first_design }
 import ./plain_dye { counted_vat }
+import ./print { Patch }
 import ./spaces { closed_spaces }
-import ./thread { throws }
+import ./svg_reader { Painted, Place, number, read_picture }
+import ./thread { fineness, throws }
 
 fn between(text: Str, start: Str, end: Str) -> Text {
   (text.cut_text(start).1 else panic("there's no {start}")).cut_text(end).0
@@ -35,9 +37,76 @@ test "the file's thread is one stroke, with both ends outside the tile" (design:
   expect (stroke.cut_last(' ').1?.to_float() else panic("no end")) > F64(design.rounds * 240)
 }
 
-// The rest reads the file back as a renderer would, from its text alone.
+table strips(layout: Layout) -> List<Place> {
+  :strip    => [Place { x: 40 }]
+  :mirrored => [Place {}, Place { x: 1440, facing: -1 }]
+}
 
-fn number(text: Str) -> F64 { text.to_float() else panic("{text} isn't a number") }
+fn painted(mark: Mark, place: Place) -> Painted {
+  Painted {
+    place,
+    path: mark.path,
+    fill: "{mark.fill}",
+    stroke: "{mark.stroke}",
+    width: mark.width,
+  }
+}
+
+// This allows for the dye's slip.
+fn shows_in_tile(patch: Patch, length: Int) -> Bool {
+  for x in patch.space.west()..=patch.space.east() {
+    (top, bottom) = patch.space.fine_span(x)
+    if top < length * fineness and bottom > -5 * fineness { return true }
+  }
+
+  false
+}
+
+test "each strip has every mark of an uncut cloth's spaces, once, and in order" (
+  design: Design,
+  layout: Layout,
+) {
+  shown = read_picture(tile_svg(design, layout)).paths
+  for space in closed_spaces(throws(design, -72, 168)) {
+    vat = counted_vat(design, space.west(), space.fine_span(space.west()).0)
+    patch = Patch { space, vat }
+    if not shows_in_tile(patch, design.rounds * 240) { continue }
+    marks = patch.marks(design.palette)
+    for strip in strips(layout) {
+      wanted = marks.map(mark => painted(mark, Place { ..strip, y: patch.origin() }))
+      expect shown.count(path => path == wanted[0]) == 1
+      first = shown.find(wanted[0]) else panic("it was just counted")
+      expect shown[first..first + wanted.size] == wanted
+    }
+  }
+}
+
+test "in each strip, the thread is painted last, as cotton on a dark edge" (
+  design: Design,
+  layout: Layout,
+) {
+  shown = read_picture(tile_svg(design, layout)).paths
+  expect Set.of(shown.map(path => Place { ..path.place, y: 0 })) == Set.of(strips(layout))
+  for strip in strips(layout) {
+    layers = shown.filter(path => path.place.x == strip.x)
+    (edge, core) = (layers[layers.size - 2], layers[layers.size - 1])
+    expect core.path.contains(thread_path(throws(design, 0, design.rounds * 6))[1..])
+    expect (core.place, core.fill, core.stroke) == (strip, "none", "#fbf0d9")
+    expect edge == Painted { ..core, stroke: "{design.palette.ink}", width: edge.width }
+    expect edge.width > core.width >= 1.0
+  }
+}
+
+test "the ground's dots run on evenly from tile to tile" {
+  (layout, rounds) = (each(Layout.strip, Layout.mirrored), each(2, 3, 4))
+  picture = read_picture(tile_svg(Design { ..first_design, rounds }, layout))
+  (frame, ground) = (picture.frame, picture.ground)
+  expect frame.right % ground.cell.right == 0 and frame.bottom % ground.cell.bottom == 0
+  expect ground.dots.size == 2 and ground.dot_color != ground.color
+  expect ground.dots.all(dot => ground.cell.covers(dot) and dot.left < dot.right)
+}
+
+// The rest works out where the file's curves go, from their text alone.
 
 fn points(path: Str) -> List<F64> {
   path.replace("M", "").replace("Q", " ").replace("Z", "").words().list().map(it => number(it))
@@ -62,13 +131,13 @@ fn depths_at(points: [F64], x: F64) -> List<F64> {
 
 data Drawn { sides: List<List<F64>>, shift: F64, dye: Text }
 
-fn drawn_spaces(file: Str) -> List<Drawn> {
-  shifts = file.split_text(`href="#spaces" y="`).list()[1..].map(rest => number(rest.cut('"').0))
-  file.split_text(`<g transform="translate(0 `).list()[1..].flat_map(group => {
-    origin = number(group.cut(')').0)
-    sides = between(group, ` d="`, `"`).split('L').list().map(side => points(side))
-    dye = between(group.split_text("<path").list()[2], `fill="`, `"`)
-    shifts.map(shift => Drawn { sides, shift: origin + shift, dye })
+// Only a space's two coats are closed paths. The first has its true outline, and the second its
+// dye.
+fn drawn_spaces(strip: [Painted]) -> List<Drawn> {
+  coats = strip.filter(it => it.path.ends_with("Z"))
+  List.filled_by(coats.size / 2, at => {
+    sides = coats[2 * at].path.split('L').list().map(side => points(side))
+    Drawn { sides, shift: F64(coats[2 * at].place.y), dye: coats[2 * at + 1].fill }
   })
 }
 
@@ -94,8 +163,8 @@ test "they do where the seam passes just inside the tip of a space" {
 }
 
 fn expect_no_seam(design: Design, layout: Layout) {
-  file = tile_svg(design, layout)
-  (drawn, stroke) = (drawn_spaces(file), points(between(file, `id="thread"><path d="`, `"`)))
+  strip = read_picture(tile_svg(design, layout)).paths.filter(path => path.place.facing == 1)
+  (drawn, stroke) = (drawn_spaces(strip), points(strip[strip.size - 1].path))
   uncut = throws(design, -72, 144)
   uncut_spaces = closed_spaces(uncut)
 

@@ -1,0 +1,177 @@
+// Reads an exported file as a renderer would, from its text alone. It follows every reference, and
+// panics at a tag or an attribute that it doesn't know, since that could hide or move anything.
+
+data Element { tag: Text, attributes: Map<Text, Text>, children: List<Element> = [] }
+
+pub fn number(text: Str) -> F64 { text.to_float() else panic("{text} isn't a number") }
+
+fn whole(text: Str) -> Int { text.to_int() else panic("{text} isn't a whole number") }
+
+fn unwrapped(text: Str, start: Str, end: Str) -> Text {
+  text.strip_prefix(start)?.strip_suffix(end) else panic("{text} isn't {start}…{end}")
+}
+
+fn start_tag(text: Str) -> Element {
+  (tag, rest) = text.cut(' ')
+  pieces = (rest else "").split('"').list()
+  if pieces.size % 2 == 0 or pieces.last() != "" { panic("{text} is badly quoted") }
+  var attributes = Map<Text, Text>()
+  for at in 0..pieces.size - 1 by 2 {
+    name = unwrapped(pieces[at], if at == 0 { "" } else { " " }, "=")
+    if attributes.has(name) { panic("<{tag}> has {name} twice") }
+    attributes[name] = pieces[at + 1]
+  }
+
+  Element { tag, attributes }
+}
+
+fn parse(file: Str) -> Element {
+  var open: List<Element> = [start_tag("file")]
+  for piece in file.split('<').list()[1..] {
+    text = piece.cut('>').0
+    if text.strip_prefix("/") is some(tag) {
+      if open[open.size - 1].tag != tag { panic("</{tag}> closes something else") }
+    } else {
+      open.push(start_tag(text.strip_suffix("/") else text))
+      if not text.ends_with("/") { continue }
+    }
+
+    done = open.pop() else panic("nothing is open")
+    open[open.size - 1].children.push(done)
+  }
+
+  if open.size != 1 or open[0].children.size != 1 { panic("the file isn't one element") }
+  open[0].children[0]
+}
+
+fn Element.get(self, name: Str) -> Text {
+  @attributes.get(name) else panic("<{@tag}> has no {name}")
+}
+
+fn Element.length(self, name: Str) -> Int { whole(@attributes.get(name) else "0") }
+
+fn Element.insist_on(self, tag: Str, known: [Str]) {
+  if @tag != tag { panic("there's a <{@tag}> in place of a <{tag}>") }
+  for name, _ in @attributes {
+    if not known.has(name) { panic("<{tag}> has an unknown {name}") }
+  }
+}
+
+fn Element.all_with_id(self, id: Str) -> List<Element> {
+  below = @children.flat_map(child => child.all_with_id(id))
+  if @attributes.get("id") == id { below + [self] } else { below }
+}
+
+fn Element.target(self, reference: Str) -> Element {
+  found = @all_with_id(unwrapped(reference, "#", ""))
+  if found.size != 1 { panic("{reference} names {found.size} elements") }
+  found[0]
+}
+
+fn Element.pattern(self, fill: Str) -> Element {
+  found = @target(unwrapped(fill, "url(", ")"))
+  found.insist_on("pattern", ["id", "width", "height", "patternUnits"])
+  if found.get("patternUnits") != "userSpaceOnUse" { panic("{fill} is in other units") }
+  found
+}
+
+pub data Area { left: Int = 0, top: Int = 0, right: Int, bottom: Int }
+
+pub fn Area.covers(self, other: Area) -> Bool {
+  @left <= other.left and @top <= other.top and other.right <= @right and other.bottom <= @bottom
+}
+
+fn Element.area(self) -> Area {
+  (left, top) = (@length("x"), @length("y"))
+  Area { left, top, right: left + @length("width"), bottom: top + @length("height") }
+}
+
+// The fill of a rectangle that has to leave none of an area bare.
+fn Element.fill_over(self, area: Area) -> Text {
+  @insist_on("rect", ["x", "y", "width", "height", "fill"])
+  if not @area().covers(area) { panic("{@get("fill")} leaves a gap") }
+  @get("fill")
+}
+
+// Where a path's origin is in the tile. A mirror image has a `facing` of -1.
+pub data Place { x: Int = 0, y: Int = 0, facing: Int = 1 }
+
+fn Place.moved(self, x: Int, y: Int) -> Place { Place { ..self, x: @x + @facing * x, y: @y + y } }
+
+fn Place.inside(self, element: Element) -> Place {
+  transform = element.attributes.get("transform") else "translate(0)"
+  unmirrored = transform.strip_suffix(" scale(-1 1)")
+  offsets = unwrapped(unmirrored else transform, "translate(", ")")
+  (x, y) = offsets.cut(' ')
+  var place = @moved(whole(x), whole(y else "0"))
+  if unmirrored is not none { place.facing = -place.facing }
+  place.moved(element.length("x"), element.length("y"))
+}
+
+pub data Painted { place: Place, path: Text, fill: Text, stroke: Text, width: F64 }
+
+fn paint(root: Element, element: Element, outer: Place, edit painted: List<Painted>) {
+  place = outer.inside(element)
+  match element.tag {
+    "g" => {
+      element.insist_on("g", ["id", "transform"])
+      for child in element.children { paint(root, child, place, edit painted) }
+    }
+    "use" => {
+      element.insist_on("use", ["href", "transform", "x", "y"])
+      paint(root, root.target(element.get("href")), place, edit painted)
+    }
+    else => {
+      element.insist_on("path", ["d", "fill", "stroke", "stroke-width"])
+      (path, fill, stroke) = (element.get("d"), element.get("fill"), element.get("stroke"))
+      painted.push(Painted {
+        place,
+        path,
+        fill,
+        stroke,
+        width: number(element.get("stroke-width")),
+      })
+    }
+  }
+}
+
+// A flat color, under one cell of dots that's repeated. Each dot is given by the square round it.
+pub data Ground { color: Text, cell: Area, dots: List<Area>, dot_color: Text }
+
+fn read_ground(color: Str, pattern: Element) -> Ground {
+  [group] = pattern.children else panic("the ground isn't one group")
+  group.insist_on("g", ["fill"])
+  dots = group.children.map(dot => {
+    dot.insist_on("circle", ["cx", "cy", "r"])
+    (x, y, radius) = (dot.length("cx"), dot.length("cy"), dot.length("r"))
+    Area { left: x - radius, top: y - radius, right: x + radius, bottom: y + radius }
+  })
+
+  Ground { color, cell: pattern.area(), dots, dot_color: group.get("fill") }
+}
+
+// What shows in a file's frame. The paths are in the order that they're painted, over the ground.
+pub data Picture { frame: Area, ground: Ground, paths: List<Painted> }
+
+pub fn read_picture(file: Str) -> Picture {
+  root = parse(file)
+  root.insist_on("svg", ["xmlns", "viewBox", "stroke-linecap", "stroke-linejoin"])
+  if root.get("xmlns") != "http://www.w3.org/2000/svg" { panic("the file isn't SVG") }
+  if root.get("stroke-linecap") != "round" or root.get("stroke-linejoin") != "round" {
+    panic("the thread would have spikes at its pegs")
+  }
+
+  shown = root.children.filter(child => child.tag != "title" and child.tag != "defs")
+  [sheet] = shown else panic("the file doesn't show just one sheet")
+  size = unwrapped(root.get("viewBox"), "0 0 ", "").words().list().map(word => whole(word))
+  frame = Area { right: size[0], bottom: size[1] }
+  cloth = root.pattern(sheet.fill_over(frame))
+  if cloth.area() != frame { panic("the frame isn't one tile") }
+
+  [flat, dotted, ..] = cloth.children else panic("the cloth has no ground")
+  var paths = List<Painted>()
+  for layer in cloth.children[2..] { paint(root, layer, Place {}, edit paths) }
+
+  ground = read_ground(flat.fill_over(frame), root.pattern(dotted.fill_over(frame)))
+  Picture { frame, ground, paths }
+}
