@@ -1,0 +1,101 @@
+// People keep links, so each has to weave what it wove when the page was first released. These
+// fingerprints were taken then. If one changes, so has somebody's cloth, so mend the code. A new
+// look needs a new word in the link, which old links don't have.
+import codec
+import sha256
+import test_tabs
+import ./design { Design }
+import ./helpers { export, open_at, thread }
+import ./link
+import ./svg_reader { Painted, read_picture }
+import ./tile { tile_svg }
+
+// It's in parts, so that a failure says what has changed.
+data Fingerprint { thread: Text, dyes: Text, fillings: Text, ground: Text }
+
+// `gorge` is the thread that hangs on the page at the end.
+data Saved { link: Text, cloth: Fingerprint, gorge: Text }
+
+// Between them they have each palette and length of repeat, the sliders' ends, and many ties.
+const saved_links: List<Saved> = [
+  Saved {
+    link: "ama.10.18-kofi.14.12.lob-bisi.16.8-tunde.10.16.lob-nia.12.20-sefu.16.4-2-market",
+    cloth: Fingerprint {
+      thread: "0c637fa9",
+      dyes: "79608272",
+      fillings: "e8d07e2c",
+      ground: "366edc35",
+    },
+    gorge: "3f9e9a38",
+  },
+  Saved {
+    link: "ama.13.7.lob-tunde.19.22-nia.11.15-kofi.17.0-bisi.15.19.lob-sefu.18.11-3-harmattan",
+    cloth: Fingerprint {
+      thread: "114d7cb4",
+      dyes: "4a99378b",
+      fillings: "fca37311",
+      ground: "7c8b87c4",
+    },
+    gorge: "fe5c24ff",
+  },
+  Saved {
+    link: "ama.20.24-sefu.10.24.lob-bisi.20.1.lob-tunde.20.24.lob-nia.10.0-kofi.20.24-4-hibiscus",
+    cloth: Fingerprint {
+      thread: "09a94bda",
+      dyes: "89d0753b",
+      fillings: "a5eb0a2f",
+      ground: "8f78e921",
+    },
+    gorge: "a8a774da",
+  },
+  Saved {
+    link: "ama.10.14-kofi.10.14.lob-nia.10.14-sefu.10.14.lob-bisi.10.14-tunde.10.14.lob-2-vat",
+    cloth: Fingerprint {
+      thread: "619c1e6a",
+      dyes: "70bb0b3f",
+      fillings: "28b4919a",
+      ground: "dd995e01",
+    },
+    gorge: "2af972d9",
+  },
+]
+
+fn digest(text: Str) -> Text { codec.hex(sha256.sha256(text)[..4]) }
+
+fn digest_paths(paths: [Painted]) -> Text {
+  lines = paths.map(it => "{it.place.x} {it.place.y} {it.path} {it.fill} {it.stroke} {it.width}")
+  digest(lines.join("\n"))
+}
+
+// This goes by what a file paints, so its markup is free to change.
+fn fingerprint(file: Str) -> Fingerprint {
+  picture = read_picture(file)
+  (ground, thread_at) = (picture.ground, picture.paths.size - 2)
+  printed = picture.paths[..thread_at]
+  squares = (ground.dots + [ground.cell]).map(it => "{it.left} {it.top} {it.right} {it.bottom}")
+  Fingerprint {
+    thread: digest_paths(picture.paths[thread_at..]),
+    dyes: digest_paths(printed.filter(it => it.path.ends_with("Z"))),
+    fillings: digest_paths(printed.filter(it => not it.path.ends_with("Z"))),
+    ground: digest("{ground.color} {ground.dot_color} {squares.join(" ")}"),
+  }
+}
+
+fn Saved.design(self) -> Design { link.decode(@link) else panic("{@link} is no longer read") }
+
+test "a saved link weaves the cloth that it always has" {
+  saved = saved_links[each(0..saved_links.size)]
+  expect fingerprint(tile_svg(saved.design(), :strip)) == saved.cloth
+}
+
+// The page runs as JavaScript, whose sines and rounding aren't those of the test above.
+test "it does on the page too" with test_tabs {
+  saved = saved_links[each(0..saved_links.size)]
+  tab = open_at(72, address: "/?cloth={saved.link}")
+  expect fingerprint(export(tab)) == saved.cloth
+  expect digest(thread(tab)) == saved.gorge
+}
+
+test "a bookmark that was made before any change still has the first cloth" with test_tabs {
+  expect fingerprint(export(open_at(0))) == saved_links[0].cloth
+}
