@@ -19,3 +19,8 @@ pub fn export(tab: BrowserTab) -> Text {
   tab.click("Close")
   tab.downloads().last()?.text() else panic("nothing was downloaded")
 }
+
+// Matches the paths on the page that are drawn just like this.
+pub fn selector(path: Str, fill: Str, stroke: Str, width: F64) -> Text {
+  "path[d='{path}'][fill='{fill}'][stroke='{stroke}'][stroke-width='{width}']"
+}

@@ -1,0 +1,59 @@
+import test_tabs { BrowserTab, css, wait }
+import ./dye { DyePlan }
+import ./helpers { open_at, selector }
+import ./link
+import ./print { patches }
+import ./svg_reader { number }
+import ./thread { throws }
+
+with test_tabs
+
+const busy = "ama.13.7.lob-tunde.19.22-nia.11.15-kofi.17.0-bisi.15.19.lob-sefu.18.11-3-harmattan"
+
+test "every closed space hangs in its place in the gorge, with all its marks in order" {
+  design = link.decode(busy) else panic("that's no design")
+  tab = open_at(10, address: "/?cloth={busy}")
+  closed = patches(throws(design, 0, 10), DyePlan(design))
+  expect tab.count(css(".gorge .patch")) == closed.size and closed.size > 10
+  for patch in closed {
+    marks = patch.marks(:harmattan).map(it => selector(it.path, it.fill, it.stroke, it.width))
+    group = ".dyed > [transform='translate(0 {patch.origin()})']"
+    expect tab.count(css("{group} > {marks.join(" + ")}:last-child")) == 1
+  }
+}
+
+// Kofi's straight throw back has just cut Ama's deep curve, and the dye is still spreading.
+fn open_blooming() -> BrowserTab {
+  turns = "ama.10.24-kofi.10.0-bisi.10.0-tunde.10.0-nia.10.0-sefu.10.0"
+  tab = open_at(1, address: "/?cloth={turns}-2-market")
+  tab.type("Tempo", "Linger")
+  tab.click("One throw")
+  wait(4s)
+  tab
+}
+
+test "the thread is drawn over the dye, settled or blooming, and in register with it" {
+  tab = open_blooming()
+  expect tab.count(css(".land > .dyed:last-child")) == 1
+  expect tab.count(css(".land ~ .weaving > .blooming ~ .thread")) == 1
+  expect tab.count(css(".thread > path[stroke='#100f35'] + path[stroke='#fbf0d9']")) == 1
+  expect tab.attribute(css(".land"), "viewBox") == tab.attribute(css(".weaving"), "viewBox")
+  expect tab.bounding_box(css(".land")) == tab.bounding_box(css(".weaving"))
+}
+
+fn drop(tab: BrowserTab, attribute: Str) -> F64 {
+  number(tab.attribute(css("#bloom-0 circle"), attribute) else "missing")
+}
+
+test "dye spreads from inside its space, until it has reached both tips" {
+  tab = open_blooming()
+  expect tab.attribute(css(".blooming"), "clip-path") == "url(#bloom-0)"
+
+  // The two throws cross at x = 60, and share Kofi's peg.
+  tips = [Point { x: 60.0, y: 76.7 }, Point { x: 720.0, y: 40.0 }]
+  center = Point { x: drop(tab, "cx"), y: drop(tab, "cy") }
+  expect center.distance_to(Point { x: 390.0, y: 159.0 }) < 20.0
+  expect tips.all(tip => 0.0 < drop(tab, "r") < tip.distance_to(center))
+  wait(1.9s)
+  expect tips.all(tip => drop(tab, "r") > tip.distance_to(center))
+}

@@ -1,0 +1,63 @@
+// The preview is drawn by views and the file by text, so these hold the one to the other.
+import test_tabs { BrowserTab, css }
+import ./helpers { open_at, selector }
+import ./svg_reader { Picture, read_picture }
+
+with test_tabs
+
+// Leaves the preview open, and also returns what the file shows.
+fn preview(layout: Str) -> (BrowserTab, Picture) {
+  turns = "ama.12.18-kofi.10.9.lob-bisi.10.0-tunde.14.2-nia.10.0-sefu.10.0"
+  tab = open_at(0, address: "/?cloth={turns}-3-hibiscus")
+  tab.click("Export")
+  tab.click(layout)
+  tab.click("Download SVG")
+  (tab, read_picture(tab.downloads()[0].text()))
+}
+
+fn has_one(tab: BrowserTab, part: Str) -> Bool { tab.count(css(".yardage {part}")) == 1 }
+
+test "the preview is filled with the file's tile, on the file's ground" {
+  (layout, placings) =
+    each(("Strips", "translate(40)"), ("Mirrored", "translate(0),translate(1440) scale(-1 1)"))
+  (tab, file) = preview(layout)
+  (sheet, units) = ("rect[width='2880'][height='1560']", "[patternUnits=userSpaceOnUse]")
+  expect has_one(tab, "> {sheet}[fill='url(#cloth)']:last-child")
+
+  tile = "#cloth[width='{file.frame.right}'][height='{file.frame.bottom}']{units}"
+  ground = "{sheet}[fill='{file.ground.color}'] + {sheet}[fill='url(#ground)']"
+  strips = placings.split(',').list().map(it => "use[href='#strip'][transform='{it}']")
+  expect has_one(tab, "{tile} > {ground} + {strips.join(" + ")}:last-child")
+
+  cell = "#ground[width='{file.ground.cell.right}'][height='{file.ground.cell.bottom}']{units}"
+  for dot in file.ground.dots {
+    radius = (dot.right - dot.left) / 2
+    circle = "circle[cx='{dot.left + radius}'][cy='{dot.top + radius}'][r='{radius}']"
+    expect has_one(tab, "{cell} > {circle}[fill='{file.ground.dot_color}']")
+  }
+}
+
+test "the preview's strip has the file's paths, in their places and their order" {
+  (tab, file) = preview("Strips")
+  paths = file.paths.map(it => selector(it.path, it.fill, it.stroke, it.width))
+  (copies, size) = (tab.count(css("#strip > use[href='#spaces']")), tab.count(css("#spaces path")))
+  expect copies * size + 2 == paths.size and size > 20
+  expect has_one(tab, "#strip > use + {paths[copies * size..].join(" + ")}:last-child")
+
+  depths = List.filled_by(copies, at => {
+    tab.attribute(css("#strip > use:nth-child({at + 1})"), "y")?.to_int() else panic("no depth")
+  })
+
+  var first = 0
+  for nth in 1..=tab.count(css("#spaces > g")) {
+    group = "#spaces > g:nth-child({nth})"
+    end = first + tab.count(css("{group} > path"))
+    expect has_one(tab, "{group} > {paths[first..end].join(" + ")}")
+    for at, depth in depths {
+      origin = file.paths[at * size + first].place.y - depth
+      expect tab.attribute(css(group), "transform") == "translate(0 {origin})"
+    }
+
+    first = end
+  }
+}
