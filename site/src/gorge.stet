@@ -18,4 +18,4 @@ live laid = throws(studio.design, 0, @begun)
 pub live trail = Trail { throws: @laid, last_share: if @flown > 0.0 { @flown } else { 1.0 } }
 
 pub live dyed = patches(throws(studio.design, 0, playback.done), @plan)
-pub live blooms = weaving.blooms(patches(@laid, @plan), @throw_at_hand)
+pub live blooms = weaving.blooms(patches(@laid, @plan), @dyed, @throw_at_hand)
