@@ -14,6 +14,10 @@ pub fn encode(design: Design) -> Text {
 }
 
 pub fn decode(text: Str) -> Design? {
+  // Anyone can put anything in an address.
+  claim never panics
+  claim if result is some(found) { encode(found) == text }
+
   parts = text.split('-').list()
   if parts.size != 8 { return none }
   var design = Design {

@@ -14,6 +14,12 @@ const slip = Point { x: 2.0, y: 5.0 }
 pub data Patch { space: Space, vat: Vat }
 
 pub fn patches(throws: [Throw], plan: DyePlan) -> List<Patch> {
+  // Every closed space is dyed, with the dye of the point at its heart.
+  claim result.map(patch => patch.space) == closed_spaces(throws)
+  claim every patch in result {
+    patch.vat == plan.vat_at(patch.space.heart().0, patch.space.heart().1)
+  }
+
   closed_spaces(throws).map(space => {
     (x, depth) = space.heart()
     Patch { space, vat: plan.vat_at(x, depth) }

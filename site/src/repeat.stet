@@ -54,6 +54,10 @@ proof fn hangs_near_its_pegs(curve: Curve, top: Int, bottom: Int, x: Int) {
 }
 
 fn throws_reaching(design: Design, top: Int, bottom: Int) -> List<Throw> {
+  claim every number in numbers_reaching(top, bottom).0..numbers_reaching(top, bottom).1 {
+    result.has(throw_at(design, number))
+  }
+
   (first, end) = numbers_reaching(top, bottom)
   throws(design, first, end - first)
 }
@@ -74,14 +78,39 @@ pub fn one_repeat(design: Design) -> List<Patch> {
 // A tile draws those spaces at each of these depths, so what runs off one end comes in at the
 // other.
 pub fn shifts(design: Design) -> List<Int> {
+  // Every copy that could reach the tile is drawn, and each is a whole number of repeats away.
+  spec repeat = repeat_length(design.rounds)
+  claim every copies: Int {
+    spec shift = copies * repeat
+    if -extent(design).1 <= shift <= repeat - extent(design).0 { result.has(shift) }
+  }
+
+  claim every shift in result { shift % repeat == 0 }
+
   (top, bottom) = extent(design)
   length = repeat_length(design.rounds)
   (first, last) = ((-bottom).ceil_div(length), (length - top).floor_div(length))
-  List.filled_by(last - first + 1, at => (first + at) * length)
+  depths = List.filled_by(last - first + 1, at => (first + at) * length)
+  prove every copies in first..=last { depths[copies - first] == copies * length }
+  depths
 }
 
 // The thread comes in from above the tile and leaves below it, in one stroke.
 pub fn tile_thread(design: Design) -> List<Mark> {
-  passing = throws_reaching(design, 0, repeat_length(design.rounds))
-  thread_marks(thread_path(passing), design.palette)
+  thread_marks(thread_path(tile_throws(design)), design.palette)
+}
+
+fn tile_throws(design: Design) -> List<Throw> {
+  // No throw that enters the tile is missing, so none stops at the seam.
+  spec bottom = repeat_length(design.rounds)
+  claim every number in -1_000_000..=1_000_000 {
+    every x in 0..=canyon_width {
+      spec throw = throw_at(design, number)
+      if 0 <= throw.curve.fine_depth(x) <= bottom * fineness { result.has(throw) }
+    }
+  } by {
+    no_throw_is_missed(design, 0, i32(bottom), number, x)
+  }
+
+  throws_reaching(design, 0, repeat_length(design.rounds))
 }

@@ -16,6 +16,10 @@ pub const fineness = canyon_width * canyon_width
 pub data Curve { west: Int, east: Int, sag: Int }
 
 pub fn Curve.fine_depth(self, x: Int) -> Int {
+  claim if x == 0 { result == @west * fineness }
+  claim if x == canyon_width { result == @east * fineness }
+  claim if 2 * x == canyon_width { 2 * result == (@west + @east + 2 * @sag) * fineness }
+
   rest = canyon_width - x
   (@west * rest + @east * x) * canyon_width + 4 * @sag * x * rest
 }
@@ -45,6 +49,15 @@ fn peg_before(design: Design, number: Int) -> Int {
 }
 
 pub fn throw_at(design: Design, number: Int) -> Throw {
+  // It goes where the route says, with the slack that its thrower likes.
+  claim result.number == number and result.catcher == design.route.catcher(result.thrower)
+  claim result.curve.sag.abs() == design.habit(result.thrower).slack * hand
+  claim result.curve.sag == 0 or (result.curve.sag < 0) == design.habit(result.thrower).lobs
+
+  // It leaves its thrower's own peg, and lands on its catcher's.
+  claim result.start().1 == peg(design, result.thrower, number.floor_div(throws_a_round))
+  claim result.end().1 == peg(design, result.catcher, (number + 1).floor_div(throws_a_round))
+
   thrower = design.route.thrower(number)
   habit = design.habit(thrower)
   sag = if habit.lobs { -habit.slack * hand } else { habit.slack * hand }
@@ -60,6 +73,7 @@ pub fn throw_at(design: Design, number: Int) -> Throw {
 
 pub fn throws(design: Design, first: Int, count: Size) -> List<Throw> {
   claim result.size == count
+  claim every at in 0..count { result[at] == throw_at(design, first + at) }
 
   // The thread is unbroken: each throw leaves the hands, and the spot, where the last one landed.
   claim every at in 1..count {

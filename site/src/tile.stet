@@ -1,6 +1,6 @@
 // The exported file.
 import markup
-import ./design { Design }
+import ./design { Design, Rounds }
 import ./marks { Mark }
 import ./repeat { one_repeat, shifts, tile_thread }
 import ./stroll { repeat_length }
@@ -13,6 +13,12 @@ pub table Layout | title: Str | width: Int {
   strip          | "Strips"   | canyon_width + 2 * selvedge
   mirrored       | "Mirrored" | 2 * canyon_width
 }
+
+// The ground's dots repeat at this distance, so it has to go evenly into both sides of every tile.
+pub const ground_spacing = 20
+
+claim every layout: Layout { layout.width % ground_spacing == 0 }
+claim every rounds: Rounds { repeat_length(rounds) % ground_spacing == 0 }
 
 // A transform for each strip in a tile.
 pub fn Layout.placings(self) -> List<Text> {
@@ -45,10 +51,10 @@ pub fn tile_svg(design: Design, layout: Layout) -> Text {
   file.xml()
 }
 
-// These show where the canyon did. Every tile's sides are multiples of their spacing.
+// These show where the canyon did.
 fn ground_dots(design: Design) -> Html {
   """
-    <pattern id="ground" width="20" height="20" patternUnits="userSpaceOnUse">
+    <pattern id="ground" width="{ground_spacing}" height="{ground_spacing}" patternUnits="userSpaceOnUse">
     <g fill="{design.palette.color(2)}"><circle cx="5" cy="5" r="2"/><circle cx="15" cy="15" r="2"/></g>
     </pattern>
     """

@@ -3,7 +3,7 @@ import ./cloth { Marks, Printed }
 import ./design { Design }
 import ./repeat { one_repeat, shifts, tile_thread }
 import ./stroll { repeat_length }
-import ./tile { Layout }
+import ./tile { Layout, ground_spacing }
 
 const width = 2880
 const height = 1560
@@ -19,7 +19,12 @@ pub view Yardage(design: Design, layout: Layout, shows_joins: Bool) {
     aria-label="The cloth"
   >
     <defs>
-      <pattern id="ground" width="20" height="20" patternUnits="userSpaceOnUse">
+      <pattern
+        id="ground"
+        width={ground_spacing}
+        height={ground_spacing}
+        patternUnits="userSpaceOnUse"
+      >
         for at in [5, 15] {
           <circle cx={at} cy={at} r="2" fill={design.palette.color(2)}/>
         }
