@@ -4,7 +4,12 @@
 // that share a side differ, and a space keeps its color while a slider reshapes it.
 import ./design { Design }
 import ./stroll { repeat_length }
-import ./thread { Curve, fineness, throws, throws_a_repeat }
+import ./thread {
+  Curve, canyon_width, depth_of, depths_repeat, fineness, keeps_near_its_round, throw_at, throws,
+  throws_a_repeat,
+}
+
+part lemmas/dye
 
 pub type Vat = Int where 0 <= it < 6
 
@@ -14,6 +19,8 @@ pub type DyePlan { curves: List<Curve>, pub readonly fine_length: Int }
 
 pub fn DyePlan.new(design: Design) -> DyePlan {
   claim result.fine_length == repeat_length(design.rounds) * fineness
+  claim result.curves.size == throws_a_repeat(design)
+  claim every at, curve in result.curves { curve == throw_at(design, at).curve }
 
   curves = throws(design, 0, throws_a_repeat(design)).map(throw => throw.curve)
   DyePlan { curves, fine_length: repeat_length(design.rounds) * fineness }
@@ -35,12 +42,49 @@ pub proof fn dyes_repeat(plan: DyePlan, x: Int, here: Int, below: Int) {
   one_more_of_each(plan.depths_at(x), here, below, plan.fine_length)
 }
 
-proof fn one_more_of_each(depths: [Int], here: Int, below: Int, length: Int) {
-  require length > 0, below == here + length
-  claim depths.sum(depth => (below - depth).floor_div(length))
-    == depths.sum(depth => (here - depth).floor_div(length)) + depths.size
+// Whether a throw passes between two depths in a column.
+spec fn parts(design: Design, number: Int, x: Int, upper: Int, lower: Int) -> Bool {
+  upper < depth_of(design, number, x) <= lower
+}
 
-  first = depths.first() else return
-  prove (below - first).floor_div(length) == (here - first).floor_div(length) + 1
-  one_more_of_each(depths[1..], here, below, length)
+// This is some 25,000 throws from the first.
+const far = 1_000_000 * fineness
+
+// Down a column, the dye changes only at the thread, and over one throw it always does.
+pub proof fn dye_changes_at_the_thread(
+  design: Design,
+  x: Int,
+  upper: Int,
+  lower: Int,
+  number: Int,
+) {
+  require 0 <= x <= canyon_width, -far <= upper <= lower <= far, -1_000_000 <= number <= 1_000_000
+  require every other in -1_000_000..=1_000_000 {
+    other == number or not parts(design, other, x, upper, lower)
+  }
+
+  spec plan = DyePlan(design)
+  spec step = if parts(design, number, x, upper, lower) { 1 } else { 0 }
+  claim plan.vat_at(x, lower) == (plan.vat_at(x, upper) + step) % 6
+
+  spec depths = plan.depths_at(x)
+  spec turn = number.floor_mod(throws_a_repeat(design))
+  prove every at in 0..depths.size {
+    copies_between(depths[at], upper, lower, plan.fine_length) == if at == turn { step } else { 0 }
+  } by {
+    copies_are_throws(design, at, x, upper, lower, number)
+  }
+
+  vat_moves_on(plan, x, upper, lower, turn, step)
+}
+
+proof fn vat_moves_on(plan: DyePlan, x: Int, upper: Int, lower: Int, turn: Int, step: Int) {
+  require 0 <= turn < plan.curves.size, 0 <= step <= 1
+  require every at, depth in plan.depths_at(x) {
+    copies_between(depth, upper, lower, plan.fine_length) == if at == turn { step } else { 0 }
+  }
+
+  claim plan.vat_at(x, lower) == (plan.vat_at(x, upper) + step) % 6
+
+  only_one_counts(plan.depths_at(x), upper, lower, plan.fine_length, turn, step)
 }

@@ -7,8 +7,10 @@ import ./dye { DyePlan }
 import ./marks { Mark, thread_marks }
 import ./paths { thread_path }
 import ./print { Patch, patches }
-import ./stroll { party_keeps_together, repeat_length, round_length }
-import ./thread { Curve, Throw, canyon_width, fineness, throw_at, throws, throws_a_repeat }
+import ./stroll { repeat_length, round_length }
+import ./thread {
+  Throw, canyon_width, fineness, keeps_near_its_round, throw_at, throws, throws_a_repeat,
+}
 import ./weavers { throws_a_round }
 
 // A throw strays less than this many rounds' lengths up the gorge, and down it.
@@ -29,28 +31,7 @@ pub proof fn no_throw_is_missed(design: Design, top: i32, bottom: i32, number: I
     numbers_reaching(top, bottom).0 <= number < numbers_reaching(top, bottom).1
   }
 
-  spec round = number.floor_div(throws_a_round)
-  party_keeps_together(design, design.route.thrower(number), round)
-
-  // The catcher may be in the next round already.
-  party_keeps_together(
-    design,
-    design.route.thrower(number + 1),
-    (number + 1).floor_div(throws_a_round),
-  )
-  hangs_near_its_pegs(
-    throw_at(design, number).curve,
-    round * round_length,
-    (round + 5) * round_length,
-    x,
-  )
-}
-
-proof fn hangs_near_its_pegs(curve: Curve, top: Int, bottom: Int, x: Int) {
-  require -1_000_000_000 <= top, bottom <= 1_000_000_000, 0 <= x <= canyon_width
-  require top <= curve.west <= bottom, top <= curve.east <= bottom
-  require -round_length <= curve.sag <= round_length
-  claim (top - round_length) * fineness <= curve.fine_depth(x) <= (bottom + round_length) * fineness
+  keeps_near_its_round(design, number, x)
 }
 
 fn throws_reaching(design: Design, top: Int, bottom: Int) -> List<Throw> {

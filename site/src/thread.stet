@@ -1,8 +1,10 @@
 // The thread, as a chain of throws. It's all in whole numbers, so two throws meet exactly, and
 // each repeat is an exact copy of the last on every machine.
 import ./design { Design }
-import ./stroll { peg, pegs_repeat, repeat_length }
+import ./stroll { party_keeps_together, peg, pegs_repeat, repeat_length, round_length }
 import ./weavers { Weaver, throws_a_round }
+
+part lemmas/thread
 
 // The west rim is at x = 0, and the east rim at x = canyon_width.
 pub const canyon_width = 720
@@ -106,12 +108,53 @@ pub proof fn throws_repeat(design: Design, number: Int) {
   catches_repeat(design, number + 1)  // This is the other end of the throw.
 }
 
-proof fn catches_repeat(design: Design, number: Int) {
-  require -2_000_000 <= number <= 2_000_000
+// So it does after any number of repeats, in every column.
+pub proof fn depths_repeat(design: Design, number: Int, repeats: Int, later: Int, x: Int) {
+  require -1_000_000 <= number <= 1_000_000, -1_000_000 <= later <= 1_000_000
+  require later == number + repeats * throws_a_repeat(design), 0 <= x <= canyon_width
+  claim throw_at(design, later).curve.fine_depth(x)
+    == throw_at(design, number).curve.fine_depth(x)
+      + repeats * repeat_length(design.rounds) * fineness
 
-  spec later = number + throws_a_repeat(design)
-  claim design.route.thrower(later) == design.route.thrower(number)
-  claim peg_before(design, later) == peg_before(design, number) + repeat_length(design.rounds)
+  curves_repeat(design, number, repeats, later)
+  moves_with_its_pegs(
+    throw_at(design, number).curve,
+    throw_at(design, later).curve,
+    repeats * repeat_length(design.rounds),
+    x,
+  )
+}
 
-  pegs_repeat(design, design.route.thrower(number), number.floor_div(6))
+pub proof fn keeps_near_its_round(design: Design, number: Int, x: Int) {
+  require -1_000_000 <= number <= 1_000_000, 0 <= x <= canyon_width
+
+  spec round = number.floor_div(throws_a_round)
+  claim throw_at(design, number).curve.fine_depth(x) >= (round - 1) * round_length * fineness
+  claim throw_at(design, number).curve.fine_depth(x) <= (round + 6) * round_length * fineness
+
+  party_keeps_together(design, design.route.thrower(number), round)
+
+  // The catcher may be in the next round already.
+  party_keeps_together(
+    design,
+    design.route.thrower(number + 1),
+    (number + 1).floor_div(throws_a_round),
+  )
+  hangs_near_its_pegs(
+    throw_at(design, number).curve,
+    round * round_length,
+    (round + 5) * round_length,
+    x,
+  )
+}
+
+// For claims to call. It shows that laying a throw and measuring it can't panic.
+pub fn depth_of(design: Design, number: Int, x: Int) -> Int {
+  require -1_000_000 <= number <= 1_000_000, 0 <= x <= canyon_width
+  claim never panics
+  claim terminates
+
+  proof party_keeps_together(design, design.route.thrower(number), number.floor_div(6))
+  proof party_keeps_together(design, design.route.thrower(number + 1), (number + 1).floor_div(6))
+  depth_without_overflow(throw_at(design, number).curve, x)
 }
