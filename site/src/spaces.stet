@@ -1,10 +1,9 @@
 // Finds the spaces that a thread has closed off.
-//
-// Every throw spans the canyon, so each column of it has the throws in some order, with a lane
-// between each two. Going from west to east, a space lasts until the throws on either side of its
-// lane meet. The depths are exact, so throws that touch, coincide or cross three at a time need no
-// special care.
-import ./thread { Throw, canyon_width }
+import ./thread { Throw, canyon_width, exact_depth }
+
+part enclosure
+part sweep
+part lemmas/spaces
 
 // A throw bounds a space in these columns, which include both ends.
 pub data Edge { throw: Throw, from: Int, to: Int }
@@ -24,6 +23,8 @@ fn edge_at(edges: [Edge], x: Int) -> read Edge {
 
 // The exact depths of the top and the bottom in a column.
 pub fn Space.fine_span(self, x: Int) -> (Int, Int) {
+  claim has_edges(self) and result.0 == level(@top, x) and result.1 == level(@bottom, x)
+
   (edge_at(@top, x).throw.curve.fine_depth(x), edge_at(@bottom, x).throw.curve.fine_depth(x))
 }
 
@@ -35,6 +36,10 @@ pub fn Space.span(self, x: F64) -> (F64, F64) {
 
 // A point inside, as a column and a fine depth.
 pub fn Space.heart(self) -> (Int, Int) {
+  claim every throws: List<Throw> {
+    if is_clear(self, throws) { holds(self, result.0, result.1) }
+  }
+
   x = (@west() + @east()) / 2
   (top, bottom) = @fine_span(x)
   (x, (top + bottom).floor_div(2))
@@ -53,56 +58,35 @@ fn Edge.raised(take self, distance: Int) -> Edge {
   self
 }
 
-// A throw, by its place in the list, and its fine depth in the column at hand.
-type Strand { index: Int, depth: Int }
-
 // A gap that reaches a rim isn't closed off, so it's left out.
 pub fn closed_spaces(throws: [Throw]) -> List<Space> {
-  var strands = List.filled_by(throws.size, index => Strand { index, depth: 0 })
-  var lanes = List.filled(throws.size, Space {})
-  var closed = List<Space>()
+  // Throws are told apart by their numbers.
+  require every at in 0..throws.size { throws[at].number - at == throws[0].number }
 
-  for x in 0..=canyon_width {
-    for edit strand in strands { strand.depth = throws[strand.index].curve.fine_depth(x) }
-    put_in_order(edit strands, lane => pinch(edit lanes[lane], edit closed))
-
-    for below in 1..strands.size {
-      edit lane = lanes[below - 1]
-      if strands[below - 1].depth == strands[below].depth {
-        pinch(edit lane, edit closed)
-      } else {
-        extend(edit lane.top, throws[strands[below - 1].index], x)
-        extend(edit lane.bottom, throws[strands[below].index], x)
-      }
+  // A point is in a space if thread walls it in, and not otherwise.
+  claim every x in 0..=canyon_width {
+    every depth: Int {
+      any_holds(result, x, depth) == is_walled_in(throws, x, depth)
     }
+  }
+
+  // No thread runs through a space, and a space goes on until the thread meets at each end.
+  claim every space in result { is_clear(space, throws) }
+  claim every space in result {
+    is_pinched(space, throws, space.west() - 1) and is_pinched(space, throws, space.east() + 1)
+  }
+
+  sweep = sweep_across(throws)
+  closed = sweep.ended.filter(space => space.west() > 0)
+  prove every x in 0..=canyon_width {
+    every depth: Int {
+      any_holds(closed, x, depth) == is_walled_in(throws, x, depth)
+    }
+  } by {
+    holds_what_is_walled_in(sweep, closed, x, depth)
   }
 
   closed
-}
-
-// An insertion sort, in which each swap is a crossing of two throws.
-fn put_in_order(edit strands: [Strand], on_crossing: fn(Int)) {
-  for next in 1..strands.size {
-    var at = next
-    while at > 0 and strands[at - 1].depth > strands[at].depth {
-      strands.swap(at - 1, at)
-      on_crossing(at - 1)
-      at -= 1
-    }
-  }
-}
-
-fn pinch(edit lane: Space, edit closed: List<Space>) {
-  space = replace(edit lane, Space {})
-  if not space.top.is_empty() and space.west() > 0 { closed.push(space) }
-}
-
-fn extend(edit edges: List<Edge>, throw: Throw, x: Int) {
-  if not edges.is_empty() and edges[edges.size - 1].throw.number == throw.number {
-    edges[edges.size - 1].to = x
-  } else {
-    edges.push(Edge { throw, from: x, to: x })
-  }
 }
 
 pub table Shape | one: Str | many: Str {

@@ -17,7 +17,16 @@ pub const fineness = canyon_width * canyon_width
 // A parabola from a peg on one rim to a peg on the other. It arches if its sag is negative.
 pub data Curve { west: Int, east: Int, sag: Int }
 
+// A fine depth as claims work it out, with no limit on a number's size.
+pub spec fn exact_depth(curve: Curve, x: Int) -> Int {
+  opaque
+
+  (curve.west * (canyon_width - x) + curve.east * x) * canyon_width
+    + 4 * curve.sag * x * (canyon_width - x)
+}
+
 pub fn Curve.fine_depth(self, x: Int) -> Int {
+  claim result == exact_depth(self, x)
   claim if x == 0 { result == @west * fineness }
   claim if x == canyon_width { result == @east * fineness }
   claim if 2 * x == canyon_width { 2 * result == (@west + @east + 2 * @sag) * fineness }
