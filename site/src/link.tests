@@ -25,3 +25,31 @@ test "a damaged link is refused" {
   )
   expect decode(good) is not none and decode(good.replace(from, to)) is none
 }
+
+test "each of the twelve routes is read as it's written" {
+  var routes = 0
+  for west in [["bisi", "nia"], ["nia", "bisi"]] {
+    for first in Weaver.ama.partners() {
+      for second in Weaver.ama.partners().filter(it => it != first) {
+        third = Weaver.ama.partners().filter(it => it != first and it != second)[0]
+        names = ["ama", first.name, west[0], second.name, west[1], third.name]
+        design = decode("{names.join(".10.0-")}.10.0-2-market") else panic("it was refused")
+        expect design.route.turns.map(weaver => weaver.name).join(" ") == names.join(" ")
+        routes += 1
+      }
+    }
+  }
+
+  expect routes == 12
+}
+
+test "every notch of the sliders is read, and goes to the weaver who's named" {
+  (lobs, ending) = each((false, ""), (true, ".lob"))
+  for stroll in 10..=20 {
+    for slack in 0..=24 {
+      turns = "ama.10.0-sefu.{stroll}.{slack}{ending}-bisi.10.0-tunde.10.0-nia.10.0-kofi.10.0"
+      design = decode("{turns}-4-vat") else panic("it was refused")
+      expect design.habit(:sefu) == Habit { stroll, slack, lobs }
+    }
+  }
+}
