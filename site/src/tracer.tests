@@ -50,3 +50,15 @@ test "the pointer picks up the thread where it's drawn, and lets go when it leav
   tab.hover("Weave")
   expect tab.count(css(".bead")) == 0
 }
+
+test "on the page, the pointer keeps to its throw where another is nearer" {
+  // Ama's throw and Kofi's cross at (360, 60). By x = 400 hers is at 61.7, and his at 57.8.
+  turns = "ama.10.4-kofi.10.0-bisi.10.0-tunde.10.0-nia.10.0-sefu.10.0"
+  (start, past_crossing, caption) =
+    each((15.6, 56.0, "Throw 1, from Ama to Kofi"), (76.7, 63.0, "Throw 2, from Kofi to Bisi"))
+  tab = open_at(2, address: "/?cloth={turns}-2-market")
+  wait(1s)
+  tab.point_at(css(".weaving"), 60.0, start)
+  tab.point_at(css(".weaving"), 400.0, past_crossing)
+  expect tab.texts(css(".caption")) == [caption]
+}

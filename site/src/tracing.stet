@@ -54,6 +54,15 @@ pub fn Trail.slide(self, from: Spot, shares: F64) -> Spot? {
 
 // A whole round of throws about a spot, each with how much of it has been laid.
 pub fn Trail.round_about(self, spot: Spot) -> List<(Throw, F64)> {
+  // These are six throws in a row, or all that there are, and the one that's held is among them.
+  claim result.size == min(@throws.size, throws_a_round)
+  claim if @has(spot) {
+    any start in 0..=spot.number {
+      spot.number < start + result.size <= @throws.size
+        and every at, lit in result { lit.0 == @throws[start + at] }
+    }
+  }
+
   first = max(min(spot.number - 2, @throws.size - throws_a_round), 0)
   round = @throws[first..min(first + throws_a_round, @throws.size)]
   round.map(throw => (throw, @share_laid(throw.number)))

@@ -34,3 +34,25 @@ test "thread that hasn't been laid can't be held" {
   expect trail.slide(start, -1.0) == start
   expect Trail { throws: [] }.slide(start, 1.0) is none
 }
+
+test "a pointer can pick up any throw, and gets the spot that it's on" (
+  design: Design,
+  number: u8,
+) {
+  trail = Trail { throws: throws(design, 0, 72) }
+  for step in 0..=20 {
+    point = along(trail.throws[number % 72], F64(step) / 20.0)
+    spot = trail.follow(point, none) else panic("it found no thread")
+    expect trail.has(spot)
+      and along(trail.throws[spot.number], spot.share).distance_to(point) < 0.01
+  }
+}
+
+test "wherever the thread is held, the lit round leaves all six pairs of hands" (design: Design) {
+  trail = Trail { throws: throws(design, 0, 14), last_share: 0.5 }
+  for number in 0..14 {
+    lit = trail.round_about(Spot { number, share: 0.25 })
+    expect Set.of(lit.map(it => it.0.thrower)).size == 6 and lit.any(it => it.0.number == number)
+    expect lit.all(it => it.1 == if it.0.number == 13 { 0.5 } else { 1.0 })
+  }
+}
