@@ -1,10 +1,12 @@
 import test_tabs { BrowserTab, css, wait }
+import ./design { Design, Habit }
 import ./dye { DyePlan }
 import ./helpers { open_at, selector }
 import ./link
 import ./print { patches }
 import ./svg_reader { number }
 import ./thread { throws }
+import ./weaving { throws_in_gorge }
 
 with test_tabs
 
@@ -56,4 +58,13 @@ test "dye spreads from inside its space, until it has reached both tips" {
   expect tips.all(tip => 0.0 < drop(tab, "r") < tip.distance_to(center))
   wait(1.9s)
   expect tips.all(tip => drop(tab, "r") > tip.distance_to(center))
+}
+
+test "the drawing is long enough for the whole thread, at the most extreme settings" {
+  habit = Habit { stroll: each(10, 20), slack: 24, lobs: each(false, true) }
+  for throw in throws(Design { habits: [habit; 6], rounds: each(2, 3, 4) }, 0, throws_in_gorge) {
+    for x in 0..=canyon_width by 20 {
+      expect F64(top) < throw.curve.depth(F64(x)) < F64(top + height)
+    }
+  }
 }

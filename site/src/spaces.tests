@@ -86,3 +86,17 @@ test "that holds when everyone has the same habit, and ties are everywhere" {
   habit = Habit { stroll: each(10, 15, 20), slack: each(0, 2, 24) }
   expect_like_model(Design { habits: [habit; 6], rounds: each(2, 4) }, 24)
 }
+
+test "a space's edges run from tip to tip, with no gap or overlap" (design: Design) {
+  for space in closed_spaces(throws(design, 0, 24)) {
+    for side in [space.top, space.bottom] {
+      var next = space.west()
+      for edge in side {
+        expect edge.from == next and edge.to >= next
+        next = edge.to + 1
+      }
+
+      expect next == space.east() + 1
+    }
+  }
+}
