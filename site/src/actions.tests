@@ -62,3 +62,34 @@ test "N plays one throw, and P plays on" {
   tab.press("p")
   expect tab.is_visible("Pause")
 }
+
+const first_link = "ama.10.18-kofi.14.12.lob-bisi.16.8-tunde.10.16.lob-nia.12.20-sefu.16.4-2-market"
+
+test "each kind of change goes into the address by itself, and so do its Undo and Redo" {
+  (control, typed, from, to) = each(
+    ("Nia's stroll", "19", "nia.12.20", "nia.19.20"),
+    ("Nia's slack", "3", "nia.12.20", "nia.12.3"),
+    (
+      "Bisi throws to",
+      "Sefu",
+      "tunde.10.16.lob-nia.12.20-sefu.16.4",
+      "sefu.16.4-nia.12.20-tunde.10.16.lob",
+    ),
+    ("Nia lobs it high", "", "nia.12.20", "nia.12.20.lob"),
+    ("3 rounds", "", "-2-", "-3-"),
+    ("Indigo vat", "", "market", "vat"),
+  )
+  tab = open_at(0)
+  if typed.is_empty() { tab.click(control) } else { tab.type(control, typed) }
+  expect tab.address() == "/?cloth={first_link.replace(from, to)}"
+  tab.click("Undo")
+  expect tab.address() == "/?cloth={first_link}"
+  tab.click("Redo")
+  expect tab.address() == "/?cloth={first_link.replace(from, to)}"
+}
+
+test "a copied link has the cloth that's shown, even if nothing was changed" {
+  tab = open_at(0, address: each("/", "/?cloth=frayed"))
+  tab.click("Copy a link")
+  expect (tab.copied() else "").ends_with("/?cloth={first_link}")
+}

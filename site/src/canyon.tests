@@ -68,3 +68,20 @@ test "the drawing is long enough for the whole thread, at the most extreme setti
     }
   }
 }
+
+test "just the new spaces bloom, each through its own drop, as they'll be once they've settled" {
+  design = link.decode(busy) else panic("that's no design")
+  before = patches(throws(design, 0, 9), DyePlan(design))
+  fresh = patches(throws(design, 0, 10), DyePlan(design)).filter(patch => not before.has(patch))
+  tab = open_at(9, address: "/?cloth={busy}")
+  tab.click("One throw")
+  wait(1.7s)
+  expect tab.count(css(".dyed .patch")) == before.size
+  expect tab.count(css(".blooming")) == fresh.size and fresh.size > 1
+  for at, patch in fresh {
+    marks = patch.marks(:harmattan).map(it => selector(it.path, it.fill, it.stroke, it.width))
+    clipped = "[clip-path='url(#bloom-{at})'] > #bloom-{at}"
+    group = "[transform='translate(0 {patch.origin()})']"
+    expect tab.count(css("{clipped} + {group} > {marks.join(" + ")}")) == 1
+  }
+}

@@ -1,5 +1,5 @@
 import test_tabs { css, open_tab }
-import ./helpers { open_at, thread }
+import ./helpers { export, open_at, thread }
 
 with test_tabs
 
@@ -48,6 +48,20 @@ test "one weaver's slack opens a new family of shapes, all down the gorge" {
   // It also goes under Bisi's and out again, and each of the three crossings closes a space.
   tab.type("Ama's slack", "10")
   expect tab.count(css(".dyed .patch")) == 36
+}
+
+test "the tally counts every space in the file" {
+  tab = open_at(0)
+  counts =
+    tab.texts(css(".tally span")).map(text => text.cut(' ').0.to_int() else panic("no count"))
+  expect counts.sum() == export(tab).split_text("<g transform=").list().size - 1
+}
+
+test "a swatch shows all of its palette's dyes" {
+  tab = open_at(0)
+  for dye in ["#222a80", "#e9a114", "#3049b8", "#f2247f", "#f6cf6e"] {
+    expect tab.count(css(".pattern:first-child path[fill='{dye}']")) > 0
+  }
 }
 
 test "a pattern is marked for as long as it's unchanged" {

@@ -62,3 +62,19 @@ test "on the page, the pointer keeps to its throw where another is nearer" {
   tab.point_at(css(".weaving"), 400.0, past_crossing)
   expect tab.texts(css(".caption")) == [caption]
 }
+
+test "the bead is on the spot that's held, and goes if that thread is unwoven" {
+  tab = open_at(2)
+  tab.type("Kofi's stroll", "10")
+  tab.press_in(css(".weaving"), "shift+left")
+  expect tab.attribute(css("#bead"), "transform") == "translate(720.0 40.0)"
+
+  // P starts a finished cloth afresh, and leaves the focus on the canyon.
+  tab.click("Skip to the end")
+  tab.press_in(css(".weaving"), "left")
+  expect tab.texts(css(".caption")) == ["Throw 72, from Sefu to Ama"]
+  tab.press("p")
+  wait(1s)
+  expect tab.texts(css(".caption")) == ["Point at the thread to follow it from hand to hand"]
+  expect tab.count(css("#bead")) == 0
+}
