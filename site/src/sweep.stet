@@ -52,12 +52,8 @@ fn Sweep.put_in_order(edit self, x: Int) {
   claim @is_entering(x) and @keeps(old self) and is_in_order(@strands)
 
   for next in 1..@strands.size {
-    invariant @is_entering(x) and @keeps(old self) and @was_in_order(x - 1, next)
-    invariant is_in_order_but(@strands, next, next)
-
     var at = next
     while at > 0 and @strands[at - 1].depth > @strands[at].depth {
-      invariant 0 <= at <= next
       invariant @is_entering(x) and @keeps(old self) and @was_in_order(x - 1, next + 1)
       invariant every other in 0..=next { @was_above(other, at, x - 1) }
       invariant is_in_order_but(@strands, next, at)
@@ -87,7 +83,6 @@ fn Sweep.widen_lanes(edit self, x: Int) {
   claim @fills_column(x)
 
   for lane in 0..@strands.size - 1 {
-    invariant @strands == old @strands and @keeps(old self)
     invariant every at in 0..@strands.size - 1 {
       reaches(@lanes[at], at, @strands, @throws, if at < lane { x } else { x - 1 })
     }

@@ -126,12 +126,6 @@ pub proof fn depths_repeat(design: Design, number: Int, repeats: Int, later: Int
       + repeats * repeat_length(design.rounds) * fineness
 
   curves_repeat(design, number, repeats, later)
-  moves_with_its_pegs(
-    throw_at(design, number).curve,
-    throw_at(design, later).curve,
-    repeats * repeat_length(design.rounds),
-    x,
-  )
 }
 
 pub proof fn keeps_near_its_round(design: Design, number: Int, x: Int) {

@@ -30,8 +30,11 @@ proof fn copies_are_throws(design: Design, at: Int, x: Int, upper: Int, lower: I
   spec is_crossed = at == number.floor_mod(count) and parts(design, number, x, upper, lower)
   claim copies_between(depth, upper, lower, length) == if is_crossed { 1 } else { 0 }
 
+  // The copies between the two depths are those from `first` to `last` repeats away.
   spec first = (upper - depth).floor_div(length) + 1
   spec last = (lower - depth).floor_div(length)
+
+  // Both are near enough to be among the throws that the `require` covers.
   keeps_near_its_round(design, at, x)
   few_repeats(upper - depth, length)
   few_repeats(lower - depth, length)
@@ -40,6 +43,7 @@ proof fn copies_are_throws(design: Design, at: Int, x: Int, upper: Int, lower: I
   copy_is_between(depth, upper, lower, length, first)
   copy_is_between(depth, upper, lower, length, last)
   if first <= last {
+    // Each is a throw that parts the two depths, so each is the one that's allowed to.
     prove parts(design, at + first * count, x, upper, lower)
     prove parts(design, at + last * count, x, upper, lower)
     prove at + first * count == number and at + last * count == number
@@ -47,6 +51,8 @@ proof fn copies_are_throws(design: Design, at: Int, x: Int, upper: Int, lower: I
   } else if at == number.floor_mod(count) {
     depths_repeat(design, at, number.floor_div(count), number, x)
     copy_is_between(depth, upper, lower, length, number.floor_div(count))
+
+    // With no copy between them, this one can't be.
     prove not parts(design, number, x, upper, lower)
   }
 }

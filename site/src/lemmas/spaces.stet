@@ -143,13 +143,6 @@ spec fn Sweep.keeps(self, before: Sweep) -> Bool {
 proof fn stops_at_walls(space: Space, throws: [Throw], x: Int, depth: Int) {
   require is_clear(space, throws), holds(space, x, depth), is_walled_in(throws, x, depth)
   claim 0 < space.west() and space.east() < canyon_width
-
-  prove is_clear_at(space, throws, x)
-  prove every column in space.west()..=space.east() {
-    not is_blocked(throws, x, depth, column)
-  } by {
-    prove is_clear_at(space, throws, column)
-  }
 }
 
 proof fn is_walled_in_throughout(space: Space, throws: [Throw], x: Int, depth: Int) {
@@ -157,8 +150,6 @@ proof fn is_walled_in_throughout(space: Space, throws: [Throw], x: Int, depth: I
   claim is_walled_in(throws, x, depth)
 
   prove is_clear_at(space, throws, x)
-  prove is_blocked(throws, x, depth, space.west() - 1)
-  prove is_blocked(throws, x, depth, space.east() + 1)
 }
 
 proof fn holds_what_is_walled_in(sweep: Sweep, closed: [Space], x: Int, depth: Int) {

@@ -1,13 +1,6 @@
 // The steps behind thread.stet's claims.
 part of thread
 
-proof fn moves_with_its_pegs(curve: Curve, moved: Curve, distance: Int, x: Int) {
-  require moved.west == curve.west + distance, moved.east == curve.east + distance
-  require moved.sag == curve.sag, 0 <= x <= canyon_width
-  require curve.fine_depth(x) returns _, moved.fine_depth(x) returns _
-  claim moved.fine_depth(x) == curve.fine_depth(x) + distance * fineness
-}
-
 proof fn curves_repeat(design: Design, number: Int, repeats: Int, later: Int) {
   require -1_000_000 <= number <= 1_000_000, -1_000_000 <= later <= 1_000_000
   require later == number + repeats * throws_a_repeat(design)
