@@ -131,14 +131,20 @@ fn depths_at(points: [F64], x: F64) -> List<F64> {
 
 data Drawn { sides: List<List<F64>>, shift: F64, dye: Text }
 
-// Only a space's two coats are closed paths. The first has its true outline, and the second its
-// dye.
+fn drawn_coat(coat: Painted) -> Drawn {
+  sides = coat.path.split('L').list().map(side => points(side))
+  Drawn { sides, shift: F64(coat.place.y), dye: coat.fill }
+}
+
+// Only a space's two coats are closed paths.
+fn coats_in(strip: [Painted]) -> List<Drawn> {
+  strip.filter(it => it.path.ends_with("Z")).map(drawn_coat)
+}
+
+// The first coat has a space's true outline, and the second its dye.
 fn drawn_spaces(strip: [Painted]) -> List<Drawn> {
-  coats = strip.filter(it => it.path.ends_with("Z"))
-  List.filled_by(coats.size / 2, at => {
-    sides = coats[2 * at].path.split('L').list().map(side => points(side))
-    Drawn { sides, shift: F64(coats[2 * at].place.y), dye: coats[2 * at + 1].fill }
-  })
+  coats = coats_in(strip)
+  List.filled_by(coats.size / 2, at => Drawn { ..coats[2 * at], dye: coats[2 * at + 1].dye })
 }
 
 fn dyes_at(drawn: [Drawn], x: Int, y: Int) -> List<Text> {
@@ -182,6 +188,19 @@ fn expect_no_seam(design: Design, layout: Layout) {
       // The file's numbers are rounded to a tenth, which only matters right under the thread.
       if depths.any(depth => depth.abs() < 0.1) { continue }
       expect dyes_at(drawn, x, edge) == on_seam.map(_ => "{dye}")
+    }
+  }
+}
+
+test "a cloth that's the same in every round doesn't show where its repeats join" {
+  cowries = "ama.10.14-kofi.10.14.lob-bisi.10.14-tunde.10.14.lob-nia.10.14-sefu.10.14.lob-2-vat"
+  design = link.decode(cowries) else panic("that's no design")
+  coats = coats_in(read_picture(tile_svg(design, :strip)).paths)
+  for x in 3..720 by 97 {
+    // Just below each throw, one space's slipped dye overlaps the next space.
+    for throw in throws(design, 0, 6) {
+      y = (throw.curve.fine_depth(x).floor_div(fineness) + 4).floor_mod(240)
+      expect dyes_at(coats, x, y).last() == dyes_at(coats, x, y + 240).last()
     }
   }
 }
