@@ -17,9 +17,9 @@ test "every closed space hangs in its place in the gorge, with all its marks in 
   tab = open_at(10, address: "/?cloth={busy}")
   closed = patches(throws(design, 0, 10), DyePlan(design))
   expect tab.count(css(".gorge .patch")) == closed.size and closed.size > 10
-  for patch in closed {
+  for at, patch in closed {
     marks = patch.marks(:harmattan).map(it => selector(it.path, it.fill, it.stroke, it.width))
-    group = ".dyed > [transform='translate(0 {patch.origin()})']"
+    group = ".dyed > :nth-child({at + 1})[transform='translate(0 {patch.origin()})']"
     expect tab.count(css("{group} > {marks.join(" + ")}:last-child")) == 1
   }
 }

@@ -1,8 +1,9 @@
+import ./dye { DyePlan }
 import ./link
 import ./paths { thread_path }
 import ./patterns { first_design }
 import ./plain_dye { counted_vat }
-import ./print { Patch }
+import ./print { Patch, patches }
 import ./spaces { closed_spaces }
 import ./svg_reader { Painted, Place, number, read_picture }
 import ./thread { fineness, throws }
@@ -79,6 +80,15 @@ test "each strip has every mark of an uncut cloth's spaces, once, and in order" 
       expect shown[first..first + wanted.size] == wanted
     }
   }
+}
+
+test "the file lays its spaces over each other just as an uncut cloth does" (design: Design) {
+  uncut = patches(throws(design, -72, 168), DyePlan(design))
+  wanted = uncut
+    .filter(patch => shows_in_tile(patch, design.rounds * 240))
+    .map(patch => painted(patch.marks(design.palette)[0], Place { x: 40, y: patch.origin() }))
+  shown = read_picture(tile_svg(design, :strip)).paths
+  expect shown.filter_map(path => wanted.find(path)) == List.filled_by(wanted.size, at => at)
 }
 
 test "in each strip, the thread is painted last, as cotton on a dark edge" (
