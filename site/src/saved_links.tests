@@ -10,8 +10,8 @@ import ./link
 import ./svg_reader { Painted, read_picture }
 import ./tile { tile_svg }
 
-// It's in parts, so that a failure says what has changed.
-data Fingerprint { thread: Text, dyes: Text, fillings: Text, ground: Text }
+// It's in parts, so that a failure says what has changed. `layering` is the order of painting.
+data Fingerprint { thread: Text, dyes: Text, fillings: Text, layering: Text, ground: Text }
 
 // `gorge` is the thread that hangs on the page at the end.
 data Saved { link: Text, cloth: Fingerprint, gorge: Text }
@@ -22,8 +22,9 @@ const saved_links: List<Saved> = [
     link: "ama.10.18-kofi.14.12.lob-bisi.16.8-tunde.10.16.lob-nia.12.20-sefu.16.4-2-market",
     cloth: Fingerprint {
       thread: "0c637fa9",
-      dyes: "79608272",
-      fillings: "e8d07e2c",
+      dyes: "c2ab74d0",
+      fillings: "4b99517d",
+      layering: "f7f0eb54",
       ground: "366edc35",
     },
     gorge: "3f9e9a38",
@@ -32,8 +33,9 @@ const saved_links: List<Saved> = [
     link: "ama.13.7.lob-tunde.19.22-nia.11.15-kofi.17.0-bisi.15.19.lob-sefu.18.11-3-harmattan",
     cloth: Fingerprint {
       thread: "114d7cb4",
-      dyes: "4a99378b",
-      fillings: "fca37311",
+      dyes: "f4d7638f",
+      fillings: "d242b0f7",
+      layering: "2316395d",
       ground: "7c8b87c4",
     },
     gorge: "fe5c24ff",
@@ -42,8 +44,9 @@ const saved_links: List<Saved> = [
     link: "ama.20.24-sefu.10.24.lob-bisi.20.1.lob-tunde.20.24.lob-nia.10.0-kofi.20.24-4-hibiscus",
     cloth: Fingerprint {
       thread: "09a94bda",
-      dyes: "89d0753b",
-      fillings: "a5eb0a2f",
+      dyes: "5559b00f",
+      fillings: "ffa50859",
+      layering: "1873815a",
       ground: "8f78e921",
     },
     gorge: "a8a774da",
@@ -52,8 +55,9 @@ const saved_links: List<Saved> = [
     link: "ama.10.14-kofi.10.14.lob-nia.10.14-sefu.10.14.lob-bisi.10.14-tunde.10.14.lob-2-vat",
     cloth: Fingerprint {
       thread: "619c1e6a",
-      dyes: "70bb0b3f",
-      fillings: "28b4919a",
+      dyes: "69856400",
+      fillings: "a8685ef9",
+      layering: "71f7ef37",
       ground: "dd995e01",
     },
     gorge: "2af972d9",
@@ -62,10 +66,13 @@ const saved_links: List<Saved> = [
 
 fn digest(text: Str) -> Text { codec.hex(sha256.sha256(text)[..4]) }
 
-fn digest_paths(paths: [Painted]) -> Text {
-  lines = paths.map(it => "{it.place.x} {it.place.y} {it.path} {it.fill} {it.stroke} {it.width}")
-  digest(lines.join("\n"))
+fn lines(paths: [Painted]) -> List<Text> {
+  paths.map(it => "{it.place.x} {it.place.y} {it.path} {it.fill} {it.stroke} {it.width}")
 }
+
+fn digest_in_order(paths: [Painted]) -> Text { digest(lines(paths).join("\n")) }
+
+fn digest_in_any_order(paths: [Painted]) -> Text { digest(lines(paths).sorted().join("\n")) }
 
 // This goes by what a file paints, so its markup is free to change.
 fn fingerprint(file: Str) -> Fingerprint {
@@ -74,9 +81,10 @@ fn fingerprint(file: Str) -> Fingerprint {
   printed = picture.paths[..thread_at]
   squares = (ground.dots + [ground.cell]).map(it => "{it.left} {it.top} {it.right} {it.bottom}")
   Fingerprint {
-    thread: digest_paths(picture.paths[thread_at..]),
-    dyes: digest_paths(printed.filter(it => it.path.ends_with("Z"))),
-    fillings: digest_paths(printed.filter(it => not it.path.ends_with("Z"))),
+    thread: digest_in_order(picture.paths[thread_at..]),
+    dyes: digest_in_any_order(printed.filter(it => it.path.ends_with("Z"))),
+    fillings: digest_in_any_order(printed.filter(it => not it.path.ends_with("Z"))),
+    layering: digest_in_order(printed),
     ground: digest("{ground.color} {ground.dot_color} {squares.join(" ")}"),
   }
 }
