@@ -13,17 +13,25 @@ const slip = Point { x: 2.0, y: 5.0 }
 
 pub data Patch { space: Space, vat: Vat }
 
+// A space's dye slips over its neighbors, so the order of painting shows. It's in order of this,
+// which goes from west to east and then down the gorge, and takes no notice of where repeats join.
+pub fn layer(space: Space) -> (Int, Int) { (space.east(), space.fine_span(space.east()).0) }
+
 pub fn patches(throws: [Throw], plan: DyePlan) -> List<Patch> {
   // Every closed space is dyed, with the dye of the point at its heart.
-  claim result.map(patch => patch.space) == closed_spaces(throws)
+  claim is_permutation(result.map(patch => patch.space), closed_spaces(throws))
   claim every patch in result {
     patch.vat == plan.vat_at(patch.space.heart().0, patch.space.heart().1)
   }
 
-  closed_spaces(throws).map(space => {
+  layered = closed_spaces(throws).sorted_by(layer)
+  dyed = layered.map(space => {
     (x, depth) = space.heart()
     Patch { space, vat: plan.vat_at(x, depth) }
   })
+
+  prove dyed.map(patch => patch.space) == layered
+  dyed
 }
 
 // No two spaces begin in the same column under the same throw.

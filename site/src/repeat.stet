@@ -6,7 +6,7 @@ import ./design { Design }
 import ./dye { DyePlan }
 import ./marks { Mark, thread_marks }
 import ./paths { thread_path }
-import ./print { Patch, patches }
+import ./print { Patch, layer, patches }
 import ./stroll { repeat_length, round_length }
 import ./thread {
   Throw, canyon_width, fineness, keeps_near_its_round, throw_at, throws, throws_a_repeat,
@@ -58,7 +58,7 @@ pub fn one_repeat(design: Design) -> List<Patch> {
 
 // A tile draws those spaces at each of these depths, so what runs off one end comes in at the
 // other.
-pub fn shifts(design: Design) -> List<Int> {
+fn shifts(design: Design) -> List<Int> {
   // Every copy that could reach the tile is drawn, and each is a whole number of repeats away.
   spec repeat = repeat_length(design.rounds)
   claim every copies: Int {
@@ -74,6 +74,24 @@ pub fn shifts(design: Design) -> List<Int> {
   depths = List.filled_by(last - first + 1, at => (first + at) * length)
   prove every copies in first..=last { depths[copies - first] == copies * length }
   depths
+}
+
+// One copy of a patch, which is given by its place in a list.
+pub data Stamp { patch: Int, shift: Int }
+
+// All that a tile prints of a repeat's patches, in the order of painting.
+pub fn stamps(design: Design, repeat: [Patch]) -> List<Stamp> {
+  claim every patch in 0..repeat.size {
+    every shift in shifts(design) { result.has(Stamp { patch, shift }) }
+  }
+
+  claim every stamp in result {
+    0 <= stamp.patch < repeat.size and shifts(design).has(stamp.shift)
+  }
+
+  shifts(design)
+    .flat_map(shift => List.filled_by(repeat.size, patch => Stamp { patch, shift }))
+    .sorted_by(stamp => layer(repeat[stamp.patch].space.raised(-stamp.shift)))
 }
 
 // The thread comes in from above the tile and leaves below it, in one stroke.

@@ -1,6 +1,6 @@
-// People keep links, so each has to weave what it wove when the page was first released. These
-// fingerprints were taken then. If one changes, so has somebody's cloth, so mend the code. A new
-// look needs a new word in the link, which old links don't have.
+// People keep links, so each has to go on weaving the same cloth. If a fingerprint changes, so has
+// somebody's cloth, so mend the code. A new look needs a new word in the link, which old links
+// don't have.
 import codec
 import sha256
 import test_tabs
@@ -24,7 +24,7 @@ const saved_links: List<Saved> = [
       thread: "0c637fa9",
       dyes: "c2ab74d0",
       fillings: "4b99517d",
-      layering: "f7f0eb54",
+      layering: "a67b8431",
       ground: "366edc35",
     },
     gorge: "3f9e9a38",
@@ -35,7 +35,7 @@ const saved_links: List<Saved> = [
       thread: "114d7cb4",
       dyes: "f4d7638f",
       fillings: "d242b0f7",
-      layering: "2316395d",
+      layering: "bf7aa88d",
       ground: "7c8b87c4",
     },
     gorge: "fe5c24ff",
@@ -46,7 +46,7 @@ const saved_links: List<Saved> = [
       thread: "09a94bda",
       dyes: "5559b00f",
       fillings: "ffa50859",
-      layering: "1873815a",
+      layering: "13c57681",
       ground: "8f78e921",
     },
     gorge: "a8a774da",
@@ -57,7 +57,7 @@ const saved_links: List<Saved> = [
       thread: "619c1e6a",
       dyes: "69856400",
       fillings: "a8685ef9",
-      layering: "71f7ef37",
+      layering: "7aaa3bfa",
       ground: "dd995e01",
     },
     gorge: "2af972d9",

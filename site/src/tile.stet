@@ -2,7 +2,9 @@
 import markup
 import ./design { Design, Rounds }
 import ./marks { Mark }
-import ./repeat { one_repeat, shifts, tile_thread }
+import ./palettes { Palette }
+import ./print { Patch }
+import ./repeat { Stamp, one_repeat, stamps, tile_thread }
 import ./stroll { repeat_length }
 import ./thread { canyon_width }
 
@@ -32,13 +34,14 @@ pub fn Layout.placings(self) -> List<Text> {
 // runs on past the frame, so that the file fills a browser's window when it's opened by itself.
 pub fn tile_svg(design: Design, layout: Layout) -> Text {
   (width, height) = (layout.width, repeat_length(design.rounds))
+  repeat = one_repeat(design)
   file: Html = """
     <svg xmlns="http://www.w3.org/2000/svg" viewBox="0 0 {width} {height}" stroke-linecap="round" stroke-linejoin="round">
     <title>One Thread Across the Canyon</title>
     <defs>
     {ground_dots(design)}
-    <g id="spaces">{spaces(design)}</g>
-    <g id="strip">{shifts(design).map(copy_of_spaces)}<g id="thread">{paths(tile_thread(design))}</g></g>
+    <g id="spaces">{spaces(repeat, design.palette)}</g>
+    <g id="strip">{stamps(design, repeat).map(copy_of_space)}<g id="thread">{paths(tile_thread(design))}</g></g>
     <pattern id="cloth" width="{width}" height="{height}" patternUnits="userSpaceOnUse">
     <rect x="-20" y="-20" width="{width + 40}" height="{height + 40}" fill="{design.palette.ink}"/>
     <rect width="{width}" height="{height}" fill="url(#ground)"/>
@@ -68,17 +71,19 @@ fn path(mark: Mark) -> Html {
     """
 }
 
-fn spaces(design: Design) -> List<Html> {
+fn spaces(repeat: [Patch], palette: Palette) -> List<Html> {
   var groups = List<Html>()
-  for patch in one_repeat(design) {
+  for at, patch in repeat {
     groups.push(
-      "\n<g transform=\"translate(0 {patch.origin()})\">{paths(patch.marks(design.palette))}</g>"
+      "\n<g transform=\"translate(0 {patch.origin()})\" id=\"space-{at}\">{paths(patch.marks(palette))}</g>"
     )
   }
 
   groups
 }
 
-fn copy_of_spaces(shift: Int) -> Html { "<use href=\"#spaces\" y=\"{shift}\"/>" }
+fn copy_of_space(stamp: Stamp) -> Html {
+  "<use href=\"#space-{stamp.patch}\" y=\"{stamp.shift}\"/>"
+}
 
 fn copy_of_strip(placing: Str) -> Html { "<use href=\"#strip\" transform=\"{placing}\"/>" }

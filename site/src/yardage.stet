@@ -1,7 +1,7 @@
 // Tiles laid edge to edge, as the exported file lays them.
 import ./cloth { Marks, Printed }
 import ./design { Design }
-import ./repeat { one_repeat, shifts, tile_thread }
+import ./repeat { one_repeat, stamps, tile_thread }
 import ./stroll { repeat_length }
 import ./tile { Layout, ground_spacing }
 
@@ -9,6 +9,7 @@ const width = 2880
 const height = 1560
 
 pub view Yardage(design: Design, layout: Layout, shows_joins: Bool) {
+  live repeat = one_repeat(design)
   length = repeat_length(design.rounds)
 
   <svg
@@ -30,12 +31,14 @@ pub view Yardage(design: Design, layout: Layout, shows_joins: Bool) {
         }
       </pattern>
       <g id="spaces">
-        for patch in one_repeat(design) key patch.id() {
-          <Printed patch={patch} palette={design.palette}/>
+        for at, patch in @repeat key at {
+          <g id="space-{at}"><Printed patch={patch} palette={design.palette}/></g>
         }
       </g>
       <g id="strip">
-        for shift in shifts(design) { <use href="#spaces" y={shift}/> }
+        for at, stamp in stamps(design, @repeat) key at {
+          <use href="#space-{stamp.patch}" y={stamp.shift}/>
+        }
         <Marks marks={tile_thread(design)}/>
       </g>
       <pattern id="cloth" width={layout.width} height={length} patternUnits="userSpaceOnUse">

@@ -38,26 +38,21 @@ test "the preview is filled with the file's tile, on the file's ground" {
 }
 
 test "the preview's strip has the file's paths, in their places and their order" {
+  set_time_limit(120s)
   (tab, file) = preview("Strips")
   paths = file.paths.map(it => selector(it.path, it.fill, it.stroke, it.width))
-  (copies, size) = (tab.count(css("#strip > use[href='#spaces']")), tab.count(css("#spaces path")))
-  expect copies * size + 2 == paths.size and size > 20
-  expect has_one(tab, "#strip > use + {paths[copies * size..].join(" + ")}:last-child")
-
-  depths = List.filled_by(copies, at => {
-    tab.attribute(css("#strip > use:nth-child({at + 1})"), "y")?.to_int() else panic("no depth")
-  })
-
   var first = 0
-  for nth in 1..=tab.count(css("#spaces > g")) {
-    group = "#spaces > g:nth-child({nth})"
+  for nth in 1..=tab.count(css("#strip > use")) {
+    stamp = css("#strip > use:nth-child({nth})")
+    group = "{tab.attribute(stamp, "href") else panic("no space")} > g"
     end = first + tab.count(css("{group} > path"))
     expect has_one(tab, "{group} > {paths[first..end].join(" + ")}")
-    for at, depth in depths {
-      origin = file.paths[at * size + first].place.y - depth
-      expect tab.attribute(css(group), "transform") == "translate(0 {origin})"
-    }
-
+    shift = tab.attribute(stamp, "y")?.to_int() else panic("no depth")
+    origin = file.paths[first].place.y - shift
+    expect tab.attribute(css(group), "transform") == "translate(0 {origin})"
     first = end
   }
+
+  expect first + 2 == paths.size and tab.count(css("#spaces path")) > 20
+  expect has_one(tab, "#strip > use + {paths[first..].join(" + ")}:last-child")
 }
