@@ -1,4 +1,5 @@
 import ./design { Design }
+import ./link
 import ./patterns { first_design }
 import ./thread { throws }
 
@@ -12,17 +13,34 @@ test "a pointer that runs along a throw is never drawn off it" (design: Design, 
   }
 }
 
-test "a pointer goes round the pegs, through every throw in order" {
-  trail = Trail { throws: throws(first_design, 0, 18) }
-  var held: Spot? = none, visited = List<Int>()
-  for throw in trail.throws {
-    for step in 0..100 {
-      held = trail.follow(along(throw, F64(step) / 100.0), held)
-      if held is some(spot) and visited.last() != spot.number { visited.push(spot.number) }
-    }
+// The throws that a pointer holds in turn, as it runs from one end of the thread to the other.
+// It moves along each in this many steps, and keeps this far below it.
+fn visits(trail: Trail, is_backward: Bool, steps: Int = 100, below: F64 = 0.0) -> List<Int> {
+  var way = trail.throws.flat_map(throw => {
+    List.filled_by(steps, step => Spot { number: throw.number, share: F64(step) / F64(steps) })
+  })
+
+  if is_backward { way.reverse() }
+  var held = way[0], visited = List<Int>()
+  for spot in way {
+    point = along(trail.throws[spot.number], spot.share).plus(0.0, below)
+    held = trail.follow(point, held) else panic("let go")
+    if visited.last() != held.number { visited.push(held.number) }
   }
 
-  expect visited == List.filled_by(18, number => number)
+  visited
+}
+
+const in_order = List.filled_by(30, number => number)
+
+test "a pointer goes round the pegs, through every throw in order" {
+  expect visits(Trail { throws: throws(first_design, 0, 30) }, false) == in_order
+}
+
+test "it does where a throw goes back right beside the one before" {
+  surprise = "ama.18.17.lob-sefu.13.15-nia.15.14-kofi.20.8.lob-bisi.10.5-tunde.19.7-4-market"
+  design = link.decode(surprise) else panic("that's no design")
+  expect visits(Trail { throws: throws(design, 0, 30) }, false) == in_order
 }
 
 test "thread that hasn't been laid can't be held" {
