@@ -1,4 +1,4 @@
-import ./design { Design }
+import ./design { Design, Habit }
 import ./link
 import ./patterns { first_design }
 import ./thread { throws }
@@ -15,7 +15,12 @@ test "a pointer that runs along a throw is never drawn off it" (design: Design, 
 
 // The throws that a pointer holds in turn, as it runs from one end of the thread to the other.
 // It moves along each in this many steps, and keeps this far below it.
-fn visits(trail: Trail, is_backward: Bool, steps: Int = 100, below: F64 = 0.0) -> List<Int> {
+fn visits(
+  trail: Trail,
+  is_backward: Bool = false,
+  steps: Int = 100,
+  below: F64 = 0.0,
+) -> List<Int> {
   var way = trail.throws.flat_map(throw => {
     List.filled_by(steps, step => Spot { number: throw.number, share: F64(step) / F64(steps) })
   })
@@ -34,13 +39,43 @@ fn visits(trail: Trail, is_backward: Bool, steps: Int = 100, below: F64 = 0.0) -
 const in_order = List.filled_by(30, number => number)
 
 test "a pointer goes round the pegs, through every throw in order" {
-  expect visits(Trail { throws: throws(first_design, 0, 30) }, false) == in_order
+  expect visits(Trail { throws: throws(first_design, 0, 30) }) == in_order
 }
 
 test "it does where a throw goes back right beside the one before" {
   surprise = "ama.18.17.lob-sefu.13.15-nia.15.14-kofi.20.8.lob-bisi.10.5-tunde.19.7-4-market"
   design = link.decode(surprise) else panic("that's no design")
-  expect visits(Trail { throws: throws(design, 0, 30) }, false) == in_order
+  expect visits(Trail { throws: throws(design, 0, 30) }) == in_order
+}
+
+test "it does in any design, either way, for a careful hand or a hasty one" (design: Design) {
+  // Throws often run together when everyone leaves the same slack.
+  var alike = copy design
+  for edit habit in alike.habits { habit = Habit { ..design.habits[0], stroll: habit.stroll } }
+
+  for woven in [design, alike] {
+    trail = Trail { throws: throws(woven, 0, 30) }
+    for (steps, below) in [(100, 0.0), (60, -5.0), (10, 5.0)] {
+      expect visits(trail, steps: steps, below: below) == in_order
+      expect visits(trail, is_backward: true, steps: steps, below: below) == in_order.reversed()
+    }
+  }
+}
+
+test "a pointer that turns back at a peg has its own throw again, once the two have parted" (
+  design: Design,
+  number: u8,
+) {
+  trail = Trail { throws: throws(design, 0, 18) }
+  throw = trail.throws[number % 18]
+  var held = Spot { number: throw.number, share: 0.0 }
+  for step in -50..50 {
+    point = along(throw, 1.0 - F64(step.abs()) / 50.0)
+    held = trail.follow(point, held) else panic("let go")
+    joined = trail.throws.filter(other => (other.number - throw.number).abs() == 1)
+    expect held.number == throw.number
+      or joined.any(other => trail.nearest_on(other, point).1 <= grip)
+  }
 }
 
 test "thread that hasn't been laid can't be held" {
