@@ -6,11 +6,15 @@ import ./weavers { throws_a_round }
 // The thread so far. Its throws are numbered from 0, and the last may be still in the air.
 pub data Trail { throws: List<Throw>, last_share: F64 = 1.0 }
 
-// A place on the thread: a throw's number, and a share of the way along it.
-pub data Spot { number: Int, share: F64 }
+// A place on the thread: a throw's number, and a share of the way along it. If a pointer has come
+// up to a peg, `onward` is the throw on the other side of that.
+pub data Spot { number: Int, share: F64, onward: Int? = none }
 
 // How near the pointer has to be to take hold of the thread.
 const grip = 16.0
+
+// How near it has to come to a peg to go round it.
+const peg_reach = 2.0 * grip
 
 fn Trail.share_laid(self, number: Int) -> F64 {
   if number == @throws.size - 1 { @last_share } else { 1.0 }
@@ -30,18 +34,39 @@ fn Trail.nearest_on(self, throw: Throw, point: Point) -> (Spot, F64) {
   (spot, along(throw, spot.share).distance_to(point))
 }
 
-// The pointer keeps to the throw that it holds through any crossing. When that slips away it
-// prefers the throws that are joined to it, and so it goes round a peg.
+// The pointer keeps to the throw that it holds through any crossing. Having come up to a peg, it
+// leaves by the other throw, even if the two lie together.
 pub fn Trail.follow(self, point: Point, held: Spot?) -> Spot? {
+  from = held else return @pick(point, none)
+  spot = try @pick(point, from.number)
+  beyond = @beyond_peg(spot)
+  if spot.number != from.number or beyond is none {
+    return @pick(point, from.onward else from.number)
+  }
+
+  Spot { ..spot, onward: if beyond == @beyond_peg(from) { from.onward } else { beyond } }
+}
+
+// If a spot is at a peg, this is the number of the other throw that's tied there, laid yet or not.
+fn Trail.beyond_peg(self, spot: Spot) -> Int? {
+  throw = @throws[spot.number]
+  (end, step) = if spot.share < 0.5 { (0.0, -1) } else { (1.0, 1) }
+  distance = along(throw, spot.share).distance_to(along(throw, end))
+  if distance <= peg_reach { spot.number + step } else { none }
+}
+
+// Of the throws in grip, it takes the one that's wanted, or else one that's joined to that, or else
+// the nearest.
+fn Trail.pick(self, point: Point, wanted: Int?) -> Spot? {
   in_grip =
     @throws.map(throw => @nearest_on(throw, point)).filter(((_, distance)) => distance <= grip)
-  best = try in_grip.min_by(((spot, distance)) => (strangeness(spot, held), distance))
+  best = try in_grip.min_by(((spot, distance)) => (strangeness(spot, wanted), distance))
   best.0
 }
 
-fn strangeness(spot: Spot, held: Spot?) -> Int {
-  from = held else return 0
-  min((spot.number - from.number).abs(), 2)
+fn strangeness(spot: Spot, wanted: Int?) -> Int {
+  number = wanted else return 0
+  min((spot.number - number).abs(), 2)
 }
 
 // Moves by a share of a throw, forward or back, and stops at the thread's ends.
