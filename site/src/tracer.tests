@@ -27,6 +27,17 @@ test "the keys follow the thread through all six pairs of hands" {
   expect tab.attribute(lit, "stroke") == "#ff5c9d"
 }
 
+test "the keys can follow the thread right up to a shuttle that's paused in the air" {
+  tab = open_at(4)
+  for _ in 0..3 {
+    tab.click("Weave")
+    wait(370ms)
+    tab.click("Pause")
+    tab.press_in(css(".weaving"), "right")
+    expect tab.texts(css(".caption")) == ["Throw 5, from Nia to Sefu"]
+  }
+}
+
 test "with no thread, there's nothing to follow" {
   tab = open_at(0)
   tab.press_in(css(".weaving"), "right")
