@@ -6,6 +6,10 @@ import ./weavers { throws_a_round }
 // The thread so far. Its throws are numbered from 0, and the last may be still in the air.
 pub data Trail { throws: List<Throw>, last_share: F64 = 1.0 }
 
+spec fn Trail.is_well_formed(self) -> Bool {
+  0.0 <= @last_share <= 1.0 and every at, throw in @throws { throw.number == at }
+}
+
 // A place on the thread: a throw's number, and a share of the way along it. If a pointer has come
 // up to a peg, `onward` is the throw on the other side of that.
 pub data Spot { number: Int, share: F64, onward: Int? = none }
@@ -71,6 +75,15 @@ fn strangeness(spot: Spot, wanted: Int?) -> Int {
 
 // Moves by a share of a throw, forward or back, and stops at the thread's ends.
 pub fn Trail.slide(self, from: Spot, shares: F64) -> Spot? {
+  // The keys never lose a thread that's there.
+  claim (result is none) == @throws.is_empty()
+  claim if result is some(spot)
+      and @is_well_formed()
+      and from.share.is_finite()
+      and shares.is_finite() {
+    @has(spot)
+  }
+
   last = try @throws.last()
   place = (F64(from.number) + from.share + shares).clamp(0.0, F64(last.number) + @last_share)
   number = place.floor().to_int_clamped(0, last.number)
