@@ -87,7 +87,9 @@ pub fn Trail.slide(self, from: Spot, shares: F64) -> Spot? {
   last = try @throws.last()
   place = (F64(from.number) + from.share + shares).clamp(0.0, F64(last.number) + @last_share)
   number = place.floor().to_int_clamped(0, last.number)
-  Spot { number, share: place - F64(number) }
+
+  // The subtraction can come out a hair past the shuttle.
+  Spot { number, share: (place - F64(number)).clamp(0.0, @share_laid(number)) }
 }
 
 // A whole round of throws about a spot, each with how much of it has been laid.
