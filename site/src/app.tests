@@ -1,4 +1,4 @@
-import test_tabs { BrowserTab, css, open_blank_tab, open_tab, wait }
+import test_tabs { BrowserTab, becomes_true, css, open_blank_tab, open_tab, wait }
 import ./helpers { open_at, thread }
 
 with test_tabs
@@ -35,6 +35,15 @@ test "the view keeps up with the shuttle, except while someone is looking elsewh
   expect not shows_shuttle(tab)
   tab.click("Keep up with the weavers")
   expect shows_shuttle(tab)
+}
+
+test "the view stays where Shift+Space has scrolled it" {
+  tab = open_at(40)
+  tab.click("Weave")
+  tab.press_in(css(".weaving"), "shift+space")
+  expect becomes_true(1s, () => not shows_shuttle(tab))
+  wait(3s)
+  expect not shows_shuttle(tab)
 }
 
 test "a skip goes to the shuttle at once, even just after the thread was pointed at" {
