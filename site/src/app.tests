@@ -46,6 +46,25 @@ test "the view stays where Shift+Space has scrolled it" {
   expect not shows_shuttle(tab)
 }
 
+test "each key that scrolls the gorge stops it keeping up, whatever is held with it" {
+  tab = open_at(0)
+  for held in ["", "shift+", "ctrl+", "alt+", "meta+"] {
+    for key in ["up", "down", "pageup", "pagedown", "home", "end", "space", "x"] {
+      tab.click("Back to the start")
+      tab.press_in(css(".weaving"), "{held}{key}")
+      expect tab.is_visible("Keep up with the weavers") == (key != "x")
+    }
+  }
+}
+
+test "the browser's own shortcuts for going back don't take hold of the thread" {
+  tab = open_at(2)
+  for held in ["ctrl+", "alt+", "meta+", ""] {
+    tab.press_in(css(".weaving"), "{held}left")
+    expect tab.is_visible(css("#bead")) == held.is_empty()
+  }
+}
+
 test "a skip goes to the shuttle at once, even just after the thread was pointed at" {
   tab = open_at(1)
   tab.point_at(css(".weaving"), 360.0, 248.0)
