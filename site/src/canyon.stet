@@ -69,12 +69,12 @@ fn point(event: PointerEvent) {
 }
 
 fn press(event: KeyEvent) {
-  if event.alt or event.ctrl or event.meta { return }
+  is_shortcut = event.alt or event.ctrl or event.meta
   step = if event.shift { 1.0 } else { 0.125 }
   match event.key {
-    "ArrowRight" => tracer.slide(step)
-    "ArrowLeft" => tracer.slide(-step)
-    "ArrowUp" | "ArrowDown" | "PageUp" | "PageDown" | "Home" | "End" => playback.look_around()
+    "ArrowRight" if not is_shortcut => tracer.slide(step)
+    "ArrowLeft" if not is_shortcut => tracer.slide(-step)
+    "ArrowUp" | "ArrowDown" | "PageUp" | "PageDown" | "Home" | "End" | " " => playback.look_around()
     else => {}
   }
 }
