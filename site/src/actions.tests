@@ -54,6 +54,17 @@ test "a whole drag of a slider is one step" {
   expect tab.value("Ama's slack") == before and tab.is_disabled("Undo")
 }
 
+test "a drag that's interrupted, as by a phone call, is still there after a reload" {
+  tab = open_at(0)
+  tab.finger_down("Ama's slack", 50.0, 12.0)
+  tab.finger_move("Ama's slack", 0.0, 12.0)
+  tab.cancel_touch()
+  expect tab.value("Ama's slack") == "0"
+  wait(1s)
+  tab.reload()
+  expect tab.value("Ama's slack") == "0"
+}
+
 test "N plays one throw, and P plays on" {
   tab = open_at(0)
   tab.press("n")
