@@ -65,6 +65,27 @@ test "a drag that's interrupted, as by a phone call, is still there after a relo
   expect tab.value("Ama's slack") == "0"
 }
 
+test "however each drag ends, it goes into the address, and is a step of its own" {
+  set_time_limit(120s)
+  tab = open_at(0, address: "/?cloth={first_link.replace("ama.10.18", "ama.10.0")}")
+  for (slider, at_most) in [("Ama's stroll", "ama.20.0-"), ("Ama's slack", "ama.10.24-")] {
+    for (first, second) in [(true, false), (false, true), (true, true), (false, false)] {
+      // The second drag puts the slider back, which a browser may take for no change.
+      for (x, habit, is_cut_short) in [(150.0, at_most, first), (0.0, "ama.10.0-", second)] {
+        tab.finger_down(slider, 50.0, 12.0)
+        tab.finger_move(slider, x, 12.0)
+        if is_cut_short { tab.cancel_touch() } else { tab.finger_up() }
+        expect tab.address().contains(habit)
+      }
+
+      for habit in [at_most, "ama.10.0-"] {
+        tab.click("Undo")
+        expect tab.address().contains(habit)
+      }
+    }
+  }
+}
+
 test "N plays one throw, and P plays on" {
   tab = open_at(0)
   tab.press("n")
