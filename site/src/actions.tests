@@ -86,6 +86,15 @@ test "however each drag ends, it goes into the address, and is a step of its own
   }
 }
 
+test "so does a key that puts a slider back after an interrupted drag" {
+  tab = open_at(0)
+  tab.finger_down("Ama's stroll", 50.0, 12.0)
+  tab.finger_move("Ama's stroll", 150.0, 12.0)
+  tab.cancel_touch()
+  tab.press_in("Ama's stroll", "home")
+  expect tab.address() == "/?cloth={first_link}"
+}
+
 test "N plays one throw, and P plays on" {
   tab = open_at(0)
   tab.press("n")

@@ -21,32 +21,22 @@ pub view WeaverCard(weaver: Weaver) {
         }
       </select>
     </div>
-    <label class="dial">
-      "Stroll"
-      <input
-        type="range"
-        aria-label="{weaver.title}'s stroll"
-        min={least_stroll}
-        max={most_stroll}
-        value={@habit.stroll}
-        on.input={studio.adjust(weaver, Habit { ..@habit, stroll: value })}
-        on.change={studio.settle()}
-      />
-      <span>"{@habit.stroll}"</span>
-    </label>
-    <label class="dial">
-      "Slack"
-      <input
-        type="range"
-        aria-label="{weaver.title}'s slack"
-        min="0"
-        max={most_slack}
-        value={@habit.slack}
-        on.input={studio.adjust(weaver, Habit { ..@habit, slack: value })}
-        on.change={studio.settle()}
-      />
-      <span>"{@habit.slack}"</span>
-    </label>
+    <Dial
+      title="Stroll"
+      label="{weaver.title}'s stroll"
+      least={least_stroll}
+      most={most_stroll}
+      amount={@habit.stroll}
+      on.move={studio.adjust(weaver, Habit { ..@habit, stroll: value })}
+    />
+    <Dial
+      title="Slack"
+      label="{weaver.title}'s slack"
+      least={0}
+      most={most_slack}
+      amount={@habit.slack}
+      on.move={studio.adjust(weaver, Habit { ..@habit, slack: value })}
+    />
     <label class="lob">
       <input
         type="checkbox"
@@ -60,4 +50,25 @@ pub view WeaverCard(weaver: Weaver) {
       "Lobs it high"
     </label>
   </div>
+}
+
+// A browser sends no change event for a drag that's cut short, nor for the move that next puts the
+// slider back. So a step also ends whenever the slider is let go.
+view Dial(title: Str, label: Str, least: Int, most: Int, amount: Int, on.move: Int) {
+  <label class="dial">
+    {title}
+    <input
+      type="range"
+      aria-label={label}
+      min={least}
+      max={most}
+      value={amount}
+      on.input={on.move(value)}
+      on.change={studio.settle()}
+      on.pointerup={studio.settle()}
+      on.pointercancel={studio.settle()}
+      on.keyup={studio.settle()}
+    />
+    <span>"{amount}"</span>
+  </label>
 }
