@@ -1,7 +1,7 @@
 // Which dye goes where.
 //
-// There are six vats in a ring, and stepping down over any throw takes you to the next. So spaces
-// that share a side differ, and a space keeps its color while a slider reshapes it.
+// There are six vats in a ring, and stepping down over any throw takes you to the next. So finished
+// spaces with one throw between them differ, and each keeps its color while a slider reshapes it.
 import ./design { Design }
 import ./stroll { repeat_length }
 import ./thread {

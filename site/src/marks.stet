@@ -1,4 +1,4 @@
-// Everything on the cloth is a plain path, with no filters or masks, so any program can open it.
+// Everything on the cloth is a plain path, since programs differ over filters and masks.
 import ./palettes { Palette, cotton }
 
 pub data Mark { path: Text, fill: Literal = "none", stroke: Literal = "none", width: F64 = 0.0 }

@@ -26,7 +26,7 @@ pub fn is_dark(vat: Vat) -> Bool { vat % 2 == 0 }
 // The dye across the ring, which is bright on a dark one, and dark on a bright one.
 pub fn Palette.accent(self, vat: Vat) -> Literal { @color((vat + 3) % 6) }
 
-// Neighboring spaces never run together, and a filling always shows against its dye.
+// Each vat's dye differs from the next one's, and from its own accent.
 claim every palette: Palette {
   every vat in 0..6 {
     palette.color(vat) != palette.color((vat + 1) % 6) and palette.color(vat) != palette.accent(vat)

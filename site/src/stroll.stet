@@ -36,7 +36,7 @@ pub fn past_peg(design: Design, weaver: Weaver, round: Int, further: Int) -> Int
   reached(walked, stroll, design.rounds) - head_start * (round_length - spacing)
 }
 
-// Nobody jumps or marks time, so the way from one peg to the next is exactly a stroll long.
+// Nobody jumps or marks time.
 pub proof fn every_step_is_walked(walked: Int, stroll: Stroll, rounds: Rounds) {
   require walked.abs() < 1_000_000_000
   claim (reached(walked + 1, stroll, rounds) - reached(walked, stroll, rounds)).abs() == 1
