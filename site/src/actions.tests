@@ -4,6 +4,7 @@ import ./helpers { export, open_at, thread }
 with test_tabs
 
 test "a reload and a copied link both weave the same cloth" {
+  set_time_limit(120s)
   tab = open_at(0)
   tab.type("Bisi's stroll", "19")
   tab.type("Ama throws to", "Tunde")

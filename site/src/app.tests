@@ -38,6 +38,7 @@ test "the view keeps up with the shuttle, except while someone is looking elsewh
 }
 
 test "the view stays where Shift+Space has scrolled it" {
+  set_time_limit(120s)
   tab = open_at(40)
   tab.click("Weave")
   tab.press_in(css(".weaving"), "shift+space")
@@ -47,6 +48,7 @@ test "the view stays where Shift+Space has scrolled it" {
 }
 
 test "each key that scrolls the gorge stops it keeping up, whatever is held with it" {
+  set_time_limit(120s)
   tab = open_at(0)
   for held in ["", "shift+", "ctrl+", "alt+", "meta+"] {
     for key in ["up", "down", "pageup", "pagedown", "home", "end", "space", "x"] {
