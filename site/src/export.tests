@@ -41,3 +41,10 @@ test "the tile is the size that the dialog says" {
   tab.press("escape")
   expect tab.count(css("dialog")) == 0
 }
+
+test "Watchers as strips is a picture of 800 by 480, and of 800 by 720 with 3 rounds" {
+  tab = open_at(0)
+  expect export(tab).cut('>').0.contains(` width="800" height="480"`)
+  tab.click("3 rounds")
+  expect export(tab).cut('>').0.contains(` width="800" height="720"`)
+}
