@@ -1,5 +1,6 @@
 import test_tabs { css }
 import ./helpers { export, open_at }
+import ./svg_reader { Area, read_picture }
 
 with test_tabs
 
@@ -30,14 +31,15 @@ test "the file has the marks that hang in the gorge, and those of the preview" {
 
 test "the tile is the size that the dialog says" {
   (choice, width, name) = each(("Strips", 800, "strip"), ("Mirrored", 1440, "mirrored"))
+  (rounds, height) = each((2, 480), (3, 720), (4, 960))
   tab = open_at(0)
-  tab.click("4 rounds")
+  tab.click("{rounds} rounds")
   tab.click("Export")
   tab.click(choice)
-  expect tab.has_text(css("dialog"), "one tile of {width} × 960,")
+  expect tab.has_text(css("dialog"), "one tile of {width} × {height},")
   tab.click("Download SVG")
   expect tab.downloads().map(file => file.name) == ["one-thread-{name}.svg"]
-  expect tab.downloads()[0].text().contains("viewBox=\"0 0 {width} 960\"")
+  expect read_picture(tab.downloads()[0].text()).frame == Area { right: width, bottom: height }
   tab.press("escape")
   expect tab.count(css("dialog")) == 0
 }

@@ -155,7 +155,7 @@ pub data Picture { frame: Area, ground: Ground, paths: List<Painted> }
 
 pub fn read_picture(file: Str) -> Picture {
   root = parse(file)
-  root.insist_on("svg", ["xmlns", "viewBox", "stroke-linecap", "stroke-linejoin"])
+  root.insist_on("svg", ["xmlns", "width", "height", "viewBox", "stroke-linecap", "stroke-linejoin"])
   if root.get("xmlns") != "http://www.w3.org/2000/svg" { panic("the file isn't SVG") }
   if root.get("stroke-linecap") != "round" or root.get("stroke-linejoin") != "round" {
     panic("the thread would have spikes at its pegs")
@@ -165,6 +165,7 @@ pub fn read_picture(file: Str) -> Picture {
   [sheet] = shown else panic("the file doesn't show just one sheet")
   size = unwrapped(root.get("viewBox"), "0 0 ", "").words().list().map(word => whole(word))
   frame = Area { right: size[0], bottom: size[1] }
+  if root.area() != frame { panic("the file's size in pixels isn't its frame's") }
   cloth = root.pattern(sheet.fill_over(frame))
   if cloth.area() != frame { panic("the frame isn't one tile") }
 
