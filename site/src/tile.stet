@@ -30,13 +30,13 @@ pub fn Layout.placings(self) -> List<Text> {
   }
 }
 
-// The file's frame is exactly one tile, for use as an image. The tile is also a <pattern>, which
-// runs on past the frame, so that the file fills a browser's window when it's opened by itself.
+// The file is a picture of exactly one tile, with a pixel to each unit. The tile is also a
+// <pattern>, which runs on past the frame, so that no edge is left bare if the picture is scaled.
 pub fn tile_svg(design: Design, layout: Layout) -> Text {
   (width, height) = (layout.width, repeat_length(design.rounds))
   repeat = one_repeat(design)
   file: Html = """
-    <svg xmlns="http://www.w3.org/2000/svg" viewBox="0 0 {width} {height}" stroke-linecap="round" stroke-linejoin="round">
+    <svg xmlns="http://www.w3.org/2000/svg" width="{width}" height="{height}" viewBox="0 0 {width} {height}" stroke-linecap="round" stroke-linejoin="round">
     <title>One Thread Across the Canyon</title>
     <defs>
     {ground_dots(design)}
