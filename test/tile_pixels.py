@@ -1,0 +1,73 @@
+#!/usr/bin/env python3
+"""Downloads the file from the page, and looks at what a browser makes of it."""
+import copy
+import unittest
+from statistics import mean
+from xml.etree import ElementTree
+
+from support.browser import BrowserTest, difference, wait_for
+
+# How many pixels are compared on each side of a join.
+MARGIN = 20
+
+# Two drawings of one cloth differ by up to 8 in 255 along a line of pixels, even far from a join.
+ANTIALIASING = 12
+
+
+def uncut(svg, width, height):
+    """What the tile's pattern holds, drawn on past its edges, where the pattern cuts it off."""
+    root = ElementTree.fromstring(svg)
+    size = {"width": str(width + MARGIN), "height": str(height + MARGIN)}
+    root.attrib.update(size, viewBox="0 0 {width} {height}".format(**size))
+    flat, dotted, *strips = copy.deepcopy(root.find(".//*[@id='cloth']"))
+    for ground in flat, dotted:
+        ground.attrib.update(size, x="0", y="0")
+    root[-1:] = [flat, dotted]
+    for left in 0, width:
+        group = "{http://www.w3.org/2000/svg}g"
+        ElementTree.SubElement(root, group, transform=f"translate({left})").extend(strips)
+    return ElementTree.tostring(root)
+
+
+class Tile(BrowserTest):
+    def export(self, setting, layout):
+        self.open_site()
+        for label in "Back to the start", setting, "Export", layout, "Download SVG":
+            self.click(label)
+        return wait_for("the file", lambda: next(self.folder.glob("*.svg"), None))
+
+    def as_background(self, file, width, height):
+        page = file.with_suffix(".html")
+        page.write_text(f'<body style="background: url({file.name})"><img hidden src={file.name}>')
+        self.visit(page.as_uri(), width, height)
+        return self.screenshot()
+
+    def expect_tile(self, file, width, height):
+        tiled = self.as_background(file, width + 480, height + 240)
+        size = "() => [document.images[0].naturalWidth, document.images[0].naturalHeight]"
+        self.assertEqual(self.call(size), [width, height])
+        for x in range(0, tiled.width, 5):
+            for y in range(0, tiled.height, 5):
+                self.assertEqual(tiled.color_at(x, y), tiled.color_at(x % width, y % height))
+
+        reference = self.folder / "uncut.svg"
+        reference.write_bytes(uncut(file.read_bytes(), width, height))
+        whole = self.as_background(reference, width + MARGIN, height + MARGIN)
+        for step in range(-MARGIN, MARGIN):
+            row = [(x, height + step) for x in range(width)]
+            column = [(width + step, y) for y in range(height)]
+            for line in row, column:
+                off_by = mean(difference(tiled.color_at(*at), whole.color_at(*at)) for at in line)
+                self.assertLess(off_by, ANTIALIASING, f"there's a seam from {line[0]}")
+
+    def test_watchers_as_strips(self):
+        self.expect_tile(self.export("Watchers", "Strips"), 800, 480)
+
+    def test_watchers_with_three_rounds(self):
+        self.expect_tile(self.export("3 rounds", "Strips"), 800, 720)
+
+    def test_carnival_mirrored(self):
+        self.expect_tile(self.export("Carnival", "Mirrored"), 1440, 960)
+
+
+unittest.main()
