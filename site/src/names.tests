@@ -1,6 +1,8 @@
 // The names and tags in the canyon, as a browser lays them out.
-import test_tabs { BoundingBox, css }
+import test_tabs { BoundingBox, BrowserTab, css, wait }
+import ./design { Design }
 import ./helpers { open_at }
+import ./link
 
 with test_tabs
 
@@ -23,4 +25,57 @@ test "at the last throw, no tag covers another, or a name" {
   tab.press_in(css(".weaving"), "left")
   expect tab.texts(css(".tag text")) == everyone
   expect are_apart(tab.bounding_boxes(css(".tag rect, .weaving text:not(.tag text)")))
+}
+
+// All that paints anything in the weavers' layer, which is in the order of painting.
+const shapes = ".weaving :is(path, ellipse, text, :is(rect, circle):not([fill=none], clipPath *))"
+
+fn expect_readable(tab: BrowserTab) {
+  painted = tab.bounding_boxes(css(shapes))
+  drawing = tab.bounding_box(css(".weaving"))
+  notices = tab.bounding_boxes(css(".stage :is(p, button):not(.transport *)"))
+  for name in tab.bounding_boxes(css(".weaving text")) {
+    at = painted.find(name) else panic("a name is painted too")
+    expect not painted[at + 1..].any(later => later.overlaps(name))
+    expect drawing.x < name.x and name.x + name.width < drawing.x + drawing.width
+    expect drawing.y < name.y and name.y + name.height < drawing.y + drawing.height
+
+    // The gorge scrolls under the notices, so any name can come level with one.
+    expect not notices.any(notice => notice.overlaps(BoundingBox { ..name, y: notice.y }))
+  }
+}
+
+type Woven = Int where 6 <= it < 72
+
+test "nothing covers a name or a tag, wherever the weavers stand" (design: Design, throws: Woven) {
+  set_time_limit(120s)
+  tab = open_at(throws, address: "/?cloth={link.encode(design)}")
+  tab.click("One throw")
+  for _ in 0..4 {
+    expect tab.texts(css(".weaving text")) == everyone
+    expect_readable(tab)
+    wait(0.6s)
+  }
+
+  // Each press puts the bead on a peg, which is as near as it gets to a tag.
+  for _ in 0..6 {
+    tab.press_in(css(".weaving"), "shift+left")
+    expect tab.texts(css(".tag text")).sorted() == everyone.sorted()
+    expect are_apart(tab.bounding_boxes(css(".tag rect")))
+    expect_readable(tab)
+  }
+}
+
+test "nor does anything on a phone, with the shuttle leaving a tag's peg" {
+  (width, height) = each((360, 740), (740, 360))
+  tab = open_at(each(0, 25))
+  tab.resize(width, height)
+  expect_readable(tab)
+  tab.type("Tempo", "Linger")
+  tab.press_in(css(".weaving"), "p")
+  wait(0.2s)
+  tab.press("p")
+  tab.press("left")
+  expect tab.is_visible(css(".tag text", text: "Ama"))
+  expect_readable(tab)
 }
