@@ -1,8 +1,8 @@
-.gorge, .notices { grid-area: 1 / 1 }
+.gorge, .notices { --drawing-width: min(100%, 94dvh); grid-area: 1 / 1 }
 .gorge { overflow: hidden auto; background: #e4b27e; scrollbar-color: #8d4a38 #e4b27e }
 
 /* The land runs on past the drawing's sides, to fill a wide window. */
-.layers { display: grid; width: min(100%, 94dvh); margin: auto; overflow: visible clip }
+.layers { display: grid; width: var(--drawing-width); margin: auto; overflow: visible clip }
 .layers > svg { grid-area: 1 / 1; width: 100%; overflow: visible; will-change: transform }
 
 .land, .gorge { transition: filter 0.5s, background-color 0.5s }
@@ -15,6 +15,9 @@
 
 .notices { z-index: 1; display: grid; place-self: end center; justify-items: center; gap: 6px; margin: 10px; pointer-events: none }
 .notices button { border-radius: 1rem; background: var(--card); pointer-events: auto }
+
+/* They keep between the rims, where no name can scroll under them. */
+.notices { max-width: calc(0.68 * var(--drawing-width)) }
 
 @media (prefers-reduced-motion: no-preference) {
   .gorge { scroll-behavior: smooth }

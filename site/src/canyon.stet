@@ -1,7 +1,7 @@
 // The scene, in two layers, so that the dyed cloth isn't painted again for each move of the
 // shuttle.
 import ./cloth { Blooming, Marks, Printed }
-import ./figures { Party, Pegs, Shuttle }
+import ./figures { Names, Party, Pegs, Shuttle }
 import ./gorge
 import ./marks { thread_marks }
 import ./paths { Point, thread_path }
@@ -59,6 +59,8 @@ view Weaving() {
     <Party/>
     <tracer.Highlight/>
     <Shuttle/>
+    // These are painted last, so that nothing covers them.
+    if tracer.held is some(spot) { <tracer.Tags spot={spot}/> } else { <Names/> }
     <Lookout/>
   </svg>
 }

@@ -4,7 +4,7 @@
 .clothes, .peg, .shuttle path { stroke: #1c1235; stroke-width: 1.8 }
 .hem { fill: none; stroke: #1c1235; stroke-width: 2.2 }
 
-.figure text {
+.name {
   fill: #fff8e8;
   stroke: #3b1a1c;
   stroke-width: 4;

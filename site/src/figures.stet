@@ -1,5 +1,6 @@
-// The weavers, their pegs and their shuttle.
+// The weavers, their names, their pegs and their shuttle.
 import ./gorge
+import ./labels { stacked }
 import ./paths { along }
 import ./playback
 import ./poses { Pose, pose }
@@ -16,13 +17,28 @@ pub view Party() {
 
 const arm_length = 26.0
 
+fn standing_x(weaver: Weaver, now: Pose) -> F64 {
+  back = arm_length + (F64(weaver.ledge) + 0.8) * ledge_width * (1.0 - now.reach)
+  if weaver.side == :west { -back } else { F64(canyon_width) + back }
+}
+
+pub view Names() {
+  poses = Map.of(Weaver.all, weaver => (weaver, pose(studio.design, weaver, playback.tick)))
+  depths = stacked(Map.of(Weaver.all, weaver => (weaver, poses[weaver].depth - 51)))
+
+  for weaver in Weaver.all {
+    <text class="name" x={standing_x(weaver, poses[weaver])} y={depths[weaver]}>
+      {weaver.title}
+    </text>
+  }
+}
+
 view Figure(weaver: Weaver, now: Pose) {
-  (rim, facing) = if weaver.side == :west { (0.0, 1.0) } else { (F64(canyon_width), -1.0) }
-  x = rim - facing * (arm_length + (F64(weaver.ledge) + 0.8) * ledge_width * (1.0 - now.reach))
+  x = standing_x(weaver, now)
+  facing = if weaver.side == :west { 1 } else { -1 }
 
   <g class="figure {weaver.name}" transform="translate({x.to_fixed(1)} {now.depth})">
     <g transform="scale({facing} 1)"><Body color={weaver.color} now={now}/></g>
-    <text y="-51">{weaver.title}</text>
   </g>
 }
 

@@ -155,7 +155,9 @@ pub data Picture { frame: Area, ground: Ground, paths: List<Painted> }
 
 pub fn read_picture(file: Str) -> Picture {
   root = parse(file)
-  root.insist_on("svg", ["xmlns", "width", "height", "viewBox", "stroke-linecap", "stroke-linejoin"])
+  root.insist_on("svg", [
+    "xmlns", "width", "height", "viewBox", "stroke-linecap", "stroke-linejoin",
+  ])
   if root.get("xmlns") != "http://www.w3.org/2000/svg" { panic("the file isn't SVG") }
   if root.get("stroke-linecap") != "round" or root.get("stroke-linejoin") != "round" {
     panic("the thread would have spikes at its pegs")

@@ -3,7 +3,7 @@
 .edging { stroke: #0d0b24; stroke-width: calc(var(--thickness) + 7px) }
 .bead { stroke: #fff; stroke-width: 4 }
 
-.tag { stroke-width: 2 }
+.tag, .string { stroke-width: 2 }
 .tag rect { stroke: #0d0b24 }
 .tag text { fill: #0d0b24; font: 700 14px var(--font-heading); text-anchor: middle }
 

@@ -1,8 +1,9 @@
 // The spot on the thread that someone is holding, and the round that lights up about it.
 import ./gorge
+import ./labels { stacked }
 import ./paths { Point, along, thread_path }
 import ./playback
-import ./thread { Throw }
+import ./thread { Throw, canyon_width }
 import ./tracing { Spot }
 
 var chosen: Spot? = none
@@ -49,23 +50,37 @@ pub view Highlight() {
       <path d={thread_path([throw], share)} stroke={throw.thrower.color}/>
     </g>
   }
-  for (throw, _) in round key throw.number { <NameTag throw={throw}/> }
   <g id="bead" transform="translate({bead.text()})">
     <circle r="90" fill="none"/>
     <circle class="bead" r="11" fill={gorge.trail.throws[spot.number].thrower.color}/>
   </g>
 }
 
-// Each tag lies on its weaver's ledge, so that those of neighboring pegs don't cover each other.
-view NameTag(throw: Throw) {
-  (x, y) = throw.start()
-  away = (28 + 47 * throw.thrower.ledge) * if throw.thrower.side == :west { -1 } else { 1 }
+// Each tag lies on its weaver's ledge, and is tied to the peg by a string that passes under the
+// rest.
+pub view Tags(spot: Spot) {
+  round = gorge.trail.round_about(spot).map(((throw, _)) => throw)
+  depths = stacked(Map.of(round, throw => (throw.thrower, throw.start().1)))
 
-  <g class="tag" transform="translate({x + away} {y})">
-    <path d="M0 0H{-away}" stroke={throw.thrower.color}/>
-    <rect x="-25" y="-12" width="50" height="24" rx="12" fill={throw.thrower.color}/>
-    <text y="5">{throw.thrower.title}</text>
-  </g>
+  for throw in round {
+    (x, y) = throw.start()
+    <path
+      class="string"
+      d="M{x} {y}L{tag_x(throw)} {depths[throw.thrower]}"
+      stroke={throw.thrower.color}
+    />
+  }
+  for throw in round {
+    <g class="tag" transform="translate({tag_x(throw)} {depths[throw.thrower]})">
+      <rect x="-25" y="-12" width="50" height="24" rx="12" fill={throw.thrower.color}/>
+      <text y="5">{throw.thrower.title}</text>
+    </g>
+  }
+}
+
+fn tag_x(throw: Throw) -> Int {
+  back = 28 + 47 * throw.thrower.ledge
+  if throw.thrower.side == :west { -back } else { canyon_width + back }
 }
 
 pub view Caption() {
