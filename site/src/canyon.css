@@ -15,6 +15,8 @@
 
 .notices { z-index: 1; display: grid; place-self: end center; justify-items: center; gap: 6px; margin: 10px; pointer-events: none }
 .notices button { border-radius: 1rem; background: var(--card); pointer-events: auto }
+.above { align-self: start }
+.above p { margin: 0; padding: 6px 14px; border-radius: 1rem; background: var(--foreground); color: var(--background); font-size: 0.85rem; text-align: center }
 
 /* They keep between the rims, where no name can scroll under them. */
 .notices { max-width: calc(0.68 * var(--drawing-width)) }

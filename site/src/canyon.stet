@@ -31,6 +31,11 @@ pub view Canyon() {
       <Weaving/>
     </div>
   </div>
+  <div class="notices above" role="status">
+    if studio.shapes.is_empty() {
+      <p>"This thread closes nothing to dye, so try giving one weaver more slack than the rest."</p>
+    }
+  </div>
   <div class="notices">
     if not playback.is_following {
       <button class="small" on.click={playback.follow()}>"Keep up with the weavers"</button>

@@ -1,7 +1,7 @@
 import test_tabs { BrowserTab, css, wait }
 import ./design { Design, Habit }
 import ./dye { DyePlan }
-import ./helpers { open_at, selector }
+import ./helpers { export, open_at, selector, taut }
 import ./link
 import ./print { patches }
 import ./svg_reader { number }
@@ -84,4 +84,27 @@ test "just the new spaces bloom, each through its own drop, as they'll be once t
     group = "[transform='translate(0 {patch.origin()})']"
     expect tab.count(css("{clipped} + {group} > {marks.join(" + ")}")) == 1
   }
+}
+
+fn says_nothing_closes(tab: BrowserTab) -> Bool {
+  tab.has_text(css(".stage [role=status]"), "closes nothing")
+}
+
+test "the canyon says that the thread closes nothing, until the design closes something" {
+  tab = open_at(24, address: taut)
+  expect says_nothing_closes(tab) and tab.has_text(css(".stage"), "more slack")
+  tab.press_in(css(".weaving"), "left")
+  expect tab.texts(css(".caption")) == ["Throw 24, from Sefu to Ama"] and says_nothing_closes(tab)
+  expect not export(tab).contains("closes nothing")
+
+  tab.type("Ama's slack", "12")
+  expect tab.texts(css(".tally span")) == ["4 eyes", "6 scales", "0 leaves"]
+  expect not says_nothing_closes(tab)
+}
+
+test "it goes by the design, and not by how far the weaving has got" {
+  tab = open_at(0, address: taut)
+  expect says_nothing_closes(tab)
+  tab.click("Watchers")
+  expect tab.count(css(".gorge .patch")) == 0 and not says_nothing_closes(tab)
 }

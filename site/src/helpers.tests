@@ -1,5 +1,8 @@
 import test_tabs { BrowserTab, css, open_tab }
 
+// With no slack, the thread closes nothing.
+pub const taut = "/?cloth=ama.10.0-kofi.10.0-bisi.10.0-tunde.10.0-nia.10.0-sefu.10.0-2-market"
+
 pub fn thread(tab: BrowserTab) -> Text {
   tab.attribute(css(".thread path:last-child"), "d") else panic("there's no thread")
 }

@@ -1,7 +1,7 @@
 // The names and tags in the canyon, as a browser lays them out.
 import test_tabs { BoundingBox, BrowserTab, css, wait }
 import ./design { Design }
-import ./helpers { open_at }
+import ./helpers { open_at, taut }
 import ./link
 
 with test_tabs
@@ -78,7 +78,8 @@ test "nothing covers a name or a tag, wherever the weavers stand" (design: Desig
 test "nor does anything on a phone, with the shuttle leaving a tag's peg" {
   set_time_limit(120s)
   (width, height) = each((360, 740), (740, 360))
-  tab = open_at(each(0, 25))
+  (throws, address) = each((0, taut), (25, "/"))
+  tab = open_at(throws, address: address)
   tab.resize(width, height)
   expect_readable(tab)
   tab.type("Tempo", "Linger")

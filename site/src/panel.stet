@@ -2,7 +2,6 @@
 import ./design { Rounds }
 import ./palettes { Palette }
 import ./pattern_picker { Patterns }
-import ./repeat { one_repeat }
 import ./spaces { Shape }
 import ./studio
 import ./weaver_card { WeaverCard }
@@ -68,12 +67,10 @@ view Cloth() {
 }
 
 view Tally() {
-  live shapes = one_repeat(studio.design).map(patch => patch.space.shape())
-
   <div class="setting tally">
     <h2>"In each repeat"</h2>
     for shape in Shape.all {
-      <span>{@shapes.count(found => found == shape).with_noun(shape.one, shape.many)}</span>
+      <span>{studio.shapes.count(found => found == shape).with_noun(shape.one, shape.many)}</span>
     }
   </div>
 }

@@ -6,6 +6,7 @@ import ./design { Design, Habit, Rounds }
 import ./link
 import ./palettes { Palette }
 import ./patterns { first_design }
+import ./repeat { one_repeat }
 import ./weavers { Weaver }
 
 pub var design = linked_design() else first_design
@@ -16,6 +17,9 @@ var history = History<Design>.new()
 
 pub live can_undo = @history.can_undo() or @design != @settled
 pub live can_redo = @history.can_redo() and @design == @settled
+
+// The shape of each closed space in one repeat.
+pub live shapes = one_repeat(@design).map(patch => patch.space.shape())
 
 fn linked_design() -> Design? { link.decode(try router.query("cloth")) }
 
