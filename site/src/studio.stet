@@ -7,7 +7,7 @@ import ./link
 import ./palettes { Palette }
 import ./patterns { first_design }
 import ./repeat { one_repeat }
-import ./weavers { Weaver }
+import ./weavers { Route, Weaver }
 
 pub var design = linked_design() else first_design
 
@@ -41,6 +41,7 @@ pub fn settle() {
 fn keep() {
   @settled = @design
   put_in_address()
+  announce.stop()
 }
 
 pub fn put_in_address() { router.replace("?cloth={link.encode(@design)}") }
@@ -66,7 +67,30 @@ pub fn choose(chosen: Design) {
 pub fn aim(thrower: Weaver, catcher: Weaver) {
   var changed = copy @design
   changed.route.aim(thrower, catcher)
+  others = changed.route.others_redirected(@design.route, thrower)
   choose(changed)
+  if not others.is_empty() { announce(new_throws(changed.route, others)) }
+}
+
+fn new_throws(route: Route, throwers: [Weaver]) -> Text {
+  var sentence = ""
+  for at, thrower in throwers {
+    if at > 0 {
+      sentence.add(if at == throwers.size - 1 { ", and " } else { ", " })
+    }
+
+    verb = if at == 0 { "now throws to" } else { "to" }
+    sentence.add("{thrower.title} {verb} {route.catcher(thrower).title}")
+  }
+
+  "{sentence}."
+}
+
+// The next step stops this, which takes the toast away, so it never tells of an old route.
+action announce(news: Text) {
+  restart if running
+
+  if await toasts.show_with_button(news, "Change back") { undo() }
 }
 
 pub fn surprise() {

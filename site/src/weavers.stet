@@ -53,3 +53,13 @@ pub fn Route.aim(edit self, thrower: Weaver, catcher: Weaver) {
   first = ring.find(:ama) else panic("everyone has a turn")
   for turn in 0..6 { @turns[turn] = ring[(first + turn) % 6] }
 }
+
+// Everyone but the chooser who throws to someone new, in the order that the shuttle reaches them.
+pub fn Route.others_redirected(self, before: Route, chooser: Weaver) -> List<Weaver> {
+  claim every weaver: Weaver {
+    result.has(weaver) == (weaver != chooser and @catcher(weaver) != before.catcher(weaver))
+  }
+
+  others = [1, 2, 3, 4, 5].map(later => @thrower(@turn_of(chooser) + later))
+  others.filter(weaver => @catcher(weaver) != before.catcher(weaver))
+}
