@@ -3,6 +3,7 @@ section { display: grid; gap: 8px }
 
 h2 { margin: 0; font: 600 0.85rem var(--font-sans) }
 h2 small { margin-left: 8px; color: var(--muted-foreground); font-size: 0.75rem; font-weight: 400 }
+hgroup p { margin: 0; color: var(--muted-foreground); font-size: 0.75rem }
 
 .weavers { display: grid; grid-template-columns: repeat(2, minmax(0, 1fr)); gap: 6px }
 .route { margin: 0; color: var(--muted-foreground); font-size: 0.8rem; text-align: center }

@@ -20,7 +20,10 @@ pub view Panel() {
 
 view Weavers() {
   <section>
-    <h2>"The weavers" <small>"paces between catches, hands of slack"</small></h2>
+    <hgroup>
+      <h2>"The weavers"</h2>
+      <p>"A stroll is the paces between catches. Slack is counted in hands."</p>
+    </hgroup>
     <div class="weavers">
       for weaver in Weaver.all { <WeaverCard weaver={weaver}/> }
     </div>

@@ -83,3 +83,8 @@ test "a surprise keeps the dyes, and can be undone" {
   tab.click("Undo")
   expect thread(tab) == before
 }
+
+test "under the weavers' heading, it says what a stroll is and how slack is counted" {
+  expect open_at(0).texts(css("hgroup > *"))
+    == ["The weavers", "A stroll is the paces between catches. Slack is counted in hands."]
+}
