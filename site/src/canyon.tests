@@ -1,7 +1,7 @@
 import test_tabs { BrowserTab, css, wait }
 import ./design { Design, Habit }
 import ./dye { DyePlan }
-import ./helpers { export, open_at, selector, taut }
+import ./helpers { export, mark_selector, open_at, taut }
 import ./link
 import ./print { patches }
 import ./svg_reader { number }
@@ -18,7 +18,7 @@ test "every closed space hangs in its place in the gorge, with all its marks in 
   closed = patches(throws(design, 0, 10), DyePlan(design))
   expect tab.count(css(".gorge .patch")) == closed.size and closed.size > 10
   for at, patch in closed {
-    marks = patch.marks(:harmattan).map(it => selector(it.path, it.fill, it.stroke, it.width))
+    marks = patch.marks(design.palette).map(mark_selector)
     group = ".dyed > :nth-child({at + 1})[transform='translate(0 {patch.origin()})']"
     expect tab.count(css("{group} > {marks.join(" + ")}:last-child")) == 1
   }
@@ -38,7 +38,7 @@ test "the thread is drawn over the dye, settled or blooming, and in register wit
   tab = open_blooming()
   expect tab.count(css(".land > .dyed:last-child")) == 1
   expect tab.count(css(".land ~ .weaving > .blooming ~ .thread")) == 1
-  expect tab.count(css(".thread > path[stroke='#100f35'] + path[stroke='#fbf0d9']")) == 1
+  expect tab.count(css(".thread > path[stroke='#100f35ff'] + path[stroke='#fbf0d9ff']")) == 1
   expect tab.attribute(css(".land"), "viewBox") == tab.attribute(css(".weaving"), "viewBox")
   expect tab.bounding_box(css(".land")) == tab.bounding_box(css(".weaving"))
 }
@@ -79,7 +79,7 @@ test "just the new spaces bloom, each through its own drop, as they'll be once t
   expect tab.count(css(".dyed .patch")) == before.size
   expect tab.count(css(".blooming")) == fresh.size and fresh.size > 1
   for at, patch in fresh {
-    marks = patch.marks(:harmattan).map(it => selector(it.path, it.fill, it.stroke, it.width))
+    marks = patch.marks(design.palette).map(mark_selector)
     clipped = "[clip-path='url(#bloom-{at})'] > #bloom-{at}"
     group = "[transform='translate(0 {patch.origin()})']"
     expect tab.count(css("{clipped} + {group} > {marks.join(" + ")}")) == 1

@@ -7,7 +7,12 @@ import ./spaces { Space }
 
 pub view Marks(marks: [Mark]) {
   for at, mark in marks key at {
-    <path d={mark.path} fill={mark.fill} stroke={mark.stroke} stroke-width={mark.width}/>
+    <path
+      d={mark.path}
+      fill={if mark.fill is some(fill) { "{fill.css()}" } else { "none" }}
+      stroke={if mark.stroke is some(stroke) { "{stroke.css()}" } else { "none" }}
+      stroke-width={mark.width}
+    />
   }
 }
 

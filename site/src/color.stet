@@ -20,6 +20,9 @@ pub fn Color.digits(self) -> Text { codec.hex([@red, @green, @blue]) }
 
 pub fn Color.hex(self) -> Text { "#{@digits()}" }
 
+// A view's styles can't be made from text. They take this, and write it as #rrggbbff.
+pub fn Color.css(self) -> colors.Color { colors.rgb(@red, @green, @blue) }
+
 // Light is counted in whole parts, so that claims about contrast are exact. There are so many that
 // it's about as fine as a float.
 const full_light = 100_000_000_000_000

@@ -1,5 +1,5 @@
 // The settings, which are all that a cloth depends on.
-import ./palettes { Palette }
+import ./palettes { NamedPalette, Palette }
 import ./weavers { Route, Weaver }
 
 pub const least_stroll = 10
@@ -23,7 +23,7 @@ pub data Design {
   habits: [Habit; 6],
   route: Route = Route(),
   rounds: Rounds = 2,
-  palette: Palette = :market,
+  palette: Palette = NamedPalette.market.palette(),
 }
 
 pub fn Design.habit(self, weaver: Weaver) -> edit Habit { @habits[Int(weaver)] }

@@ -1,5 +1,5 @@
 import test_tabs { css }
-import ./helpers { export, open_at }
+import ./helpers { export, on_page, open_at }
 import ./svg_reader { Area, read_picture }
 
 with test_tabs
@@ -24,7 +24,7 @@ test "the file has the marks that hang in the gorge, and those of the preview" {
   for group in groups {
     [_, path, _, dye, ..] =
       group.split_text("<path").list()[2].split('"').list() else panic("no dye")
-    mark = "path[d='{path}'][fill='{dye}']"
+    mark = "path[d='{path}'][fill='{on_page(dye)}']"
     expect tab.count(css(".dyed {mark}")) > 0 and tab.count(css(".yardage {mark}")) > 0
   }
 }

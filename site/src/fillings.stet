@@ -1,12 +1,10 @@
 // What's drawn in the wax: an iris in each eye, spots on each scale, and veins in each leaf.
+import ./inks { Inks }
 import ./marks { Mark }
 import ./palettes { cotton }
 import ./paths { Point, disc, petal }
 import ./room { inside, room_at, roomiest_point, stations }
 import ./spaces { Space }
-
-// The first two show against the space's own dye, for broad shapes and for fine work.
-pub data Inks { accent: Literal, fine: Literal, on_cotton: Literal, darkest: Literal }
 
 // A filling stays this far from the thread.
 const margin = 5.5
@@ -49,7 +47,7 @@ fn eye(space: Space, center: Point, radius: F64, inks: Inks) -> List<Mark> {
   [
     Mark { path: ripples(space, center, radius), stroke: inks.accent, width: 4.5 },
     Mark { path: disc(center, radius - 1.0), fill: cotton, stroke: inks.darkest, width: 2.5 },
-    Mark { path: rays.join(""), fill: inks.on_cotton },
+    Mark { path: rays.join(""), fill: inks.rays },
     Mark { path: disc(center, radius * 0.3), fill: inks.darkest },
   ]
 }

@@ -1,13 +1,15 @@
 import ./design { Design }
-import ./palettes { Palette }
+import ./palettes { NamedPalette, Palette }
 import ./print { Patch }
 import ./repeat { one_repeat }
 import ./spaces { closed_spaces }
 import ./svg_reader { number }
 import ./thread { Curve, Throw }
 
+const market = NamedPalette.market.palette()
+
 // What's printed over the two coats of dye, in the one space between some curves.
-fn waxwork(curves: [(Int, Int, Int)], vat: Int = 0, palette: Palette = :market) -> List<Mark> {
+fn waxwork(curves: [(Int, Int, Int)], vat: Int = 0, palette: Palette = market) -> List<Mark> {
   laid = List.filled_by(curves.size, at => {
     (west, east, sag) = curves[at]
     Throw { number: at, thrower: :ama, catcher: :kofi, curve: Curve { west, east, sag } }
@@ -24,7 +26,7 @@ const a_sliver = [(0, 0, 20), (0, 0, 0)]
 
 fn motif(mark: Mark) -> Str {
   if mark.path.has('a') { return "dots" }
-  if mark.fill != "none" { return "petals" }
+  if mark.fill is not none { return "petals" }
   if mark.path.has('Q') { "ripples" } else { "crackle" }
 }
 
@@ -36,20 +38,22 @@ test "each shape has its own filling, and all have crackle" {
 }
 
 test "no filling is lost against what it's printed on" {
-  (palette, vat) = (Palette.all[each(0..Palette.all.size)], each(0..6))
+  (palette, vat) = (NamedPalette.all[each(0..NamedPalette.all.size)].palette(), each(0..6))
   [arcs, white, rays, pupil, cracks] =
     waxwork(an_eye, vat: vat, palette: palette) else panic("no eye")
   [rings, centers, _] = waxwork(a_scale, vat: vat, palette: palette) else panic("no scale")
   [waxed, blades, midrib, _] = waxwork(a_leaf, vat: vat, palette: palette) else panic("no leaf")
   for mark in [arcs, cracks] {
-    expect mark.stroke != palette.color(vat) and mark.stroke != "none" and mark.width > 0.0
+    expect mark.stroke != palette.color(vat) and mark.stroke is not none and mark.width > 0.0
   }
 
   for mark in [white, rings, waxed, blades, midrib] {
-    expect mark.fill != palette.color(vat) and mark.fill != "none"
+    expect mark.fill != palette.color(vat) and mark.fill is not none
   }
 
-  for mark in [rays, pupil, centers, blades] { expect mark.fill != cotton and mark.fill != "none" }
+  for mark in [rays, pupil, centers, blades] {
+    expect mark.fill != cotton and mark.fill is not none
+  }
 }
 
 // Points on one dot, petal, ripple or crack, read from its text.

@@ -1,4 +1,6 @@
 import test_tabs { BrowserTab, css, open_tab }
+import ./color { Color }
+import ./marks { Mark }
 
 // With no slack, the thread closes nothing.
 pub const taut = "/?cloth=ama.10.0-kofi.10.0-bisi.10.0-tunde.10.0-nia.10.0-sefu.10.0-2-market"
@@ -23,7 +25,18 @@ pub fn export(tab: BrowserTab) -> Text {
   tab.downloads().last()?.text() else panic("nothing was downloaded")
 }
 
+// The page writes a color's opacity after it, and the file doesn't.
+pub fn on_page(paint: Str) -> Text {
+  if paint == "none" { paint } else { "{paint}ff" }
+}
+
 // Matches the paths on the page that are drawn just like this.
 pub fn selector(path: Str, fill: Str, stroke: Str, width: F64) -> Text {
-  "path[d='{path}'][fill='{fill}'][stroke='{stroke}'][stroke-width='{width}']"
+  "path[d='{path}'][fill='{on_page(fill)}'][stroke='{on_page(stroke)}'][stroke-width='{width}']"
+}
+
+pub fn written(shade: Color?) -> Text { shade?.hex() else "none" }
+
+pub fn mark_selector(mark: Mark) -> Text {
+  selector(mark.path, written(mark.fill), written(mark.stroke), mark.width)
 }

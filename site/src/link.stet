@@ -1,7 +1,9 @@
 // A design as text for an address, such as "ama.10.18-kofi.14.12.lob-…-2-market". The weavers are
-// in the order of their turns, and are followed by the rounds and the palette.
+// in the order of their turns, and are followed by the rounds and the palette. A palette with no
+// name is written as its dyes, its ink and its ground, as in "222a80.7fd6c2.….100f35".
+import ./color { Color }
 import ./design { Design, Habit, Rounds, Slack, Stroll }
-import ./palettes { Palette }
+import ./palettes { NamedPalette, Palette }
 import ./weavers { Weaver }
 
 pub fn encode(design: Design) -> Text {
@@ -10,7 +12,13 @@ pub fn encode(design: Design) -> Text {
     "{weaver.name}.{habit.stroll}.{habit.slack}{if habit.lobs { ".lob" } else { "" }}"
   })
 
-  "{turns.join("-")}-{design.rounds}-{design.palette.name}"
+  "{turns.join("-")}-{design.rounds}-{encode_palette(design.palette)}"
+}
+
+fn encode_palette(palette: Palette) -> Text {
+  if palette.named() is some(named) { return named.name }
+  dyes = palette.dyes.map(dye => dye.digits()).join(".")
+  "{dyes}.{palette.ink.digits()}.{palette.ground.digits()}"
 }
 
 pub fn decode(text: Str) -> Design? {
@@ -23,7 +31,7 @@ pub fn decode(text: Str) -> Design? {
   var design = Design {
     habits: [Habit { stroll: 10, slack: 0 }; 6],
     rounds: try Rounds.of(try parts[6].to_int()),
-    palette: try Palette.from_name(parts[7]),
+    palette: try decode_palette(parts[7]),
   }
 
   for turn in 0..6 {
@@ -46,4 +54,11 @@ fn decode_turn(text: Str) -> (Weaver, Habit)? {
   }
 
   (try Weaver.from_name(name), habit)
+}
+
+fn decode_palette(text: Str) -> Palette? {
+  if NamedPalette.from_name(text) is some(named) { return named.palette() }
+  found = text.split('.').list().filter_map(word => Color.parse(word))
+  [one, two, three, four, five, six, ink, ground] = found else return none
+  Palette.of([one, two, three, four, five, six], ink, ground)
 }

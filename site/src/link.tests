@@ -53,3 +53,25 @@ test "every notch of the sliders is read, and goes to the weaver who's named" {
     }
   }
 }
+
+const watchers = "ama.10.18-kofi.14.12.lob-bisi.16.8-tunde.10.16.lob-nia.12.20-sefu.16.4-2"
+const own_colors = "222a80.0b5d3b.3049b8.f2247f.222a80.f6cf6e.100f35.f3e7cd"
+
+test "a palette with no name is read as its dyes, its ink and its ground" {
+  palette = decode("{watchers}-{own_colors}")?.palette else panic("it was refused")
+  expect [palette.color(1), palette.color(5), palette.ink, palette.ground].map(it => it.hex())
+    == ["#0b5d3b", "#f6cf6e", "#100f35", "#f3e7cd"]
+}
+
+test "a link is refused if its colors would be, or if they're damaged" {
+  (from, to) = each(
+    ("0b5d3b", "3049b8"),
+    ("222a80.0b5d3b", "f6cf6e.0b5d3b"),
+    ("100f35", "424242"),
+    ("0b5d3b", "abc"),
+    ("0b5d3b", "teal.0b5d3b"),
+    (".f3e7cd", ""),
+    ("f3e7cd", "f3e7cd.f3e7cd"),
+  )
+  expect decode("{watchers}-{own_colors.replace(from, to)}") is none
+}

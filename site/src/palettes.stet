@@ -1,34 +1,65 @@
+// The eight colors of a cloth, and the rules for changing them.
+import ./color { Color, contrast, rgb }
 import ./dye { Vat }
 
 // Where the wax kept every dye out.
-pub const cotton: Literal = "#fbf0d9"
+pub const cotton = rgb(0xfbf0d9)
 
-// The ink is the first and darkest printing, which seeps into the wax's cracks.
-pub table Palette | title: Str   | ink: Literal {
-  market          | "Market day" | "#100f35"
-  vat             | "Indigo vat" | "#080f2e"
-  harmattan       | "Harmattan"  | "#25101c"
-  hibiscus        | "Hibiscus"   | "#0a1c2b"
+pub const least_ink_contrast = 9
+
+// The ink is the first and darkest printing, which seeps into the wax's cracks. The ground shows in
+// the export, where the canyon did.
+pub type Palette {
+  pub readonly dyes: [Color; 6],
+  pub readonly ink: Color,
+  pub readonly ground: Color,
+}
+  // Dyes that are next to each other in the ring differ.
+  claim every vat in 0..6 { @dyes[vat] != @dyes[(vat + 1) % 6] }
+  claim contrast(@ink, cotton).is_at_least(9)
+
+pub table NamedPalette | title: Str   | ink: u32 {
+  market               | "Market day" | 0x100f35
+  vat                  | "Indigo vat" | 0x080f2e
+  harmattan            | "Harmattan"  | 0x25101c
+  hibiscus             | "Hibiscus"   | 0x0a1c2b
 }
 
 // Dark and bright take turns.
-table dyes(palette: Palette) -> [Literal; 6] {
-  :market    => ["#222a80", "#e9a114", "#3049b8", "#f2247f", "#222a80", "#f6cf6e"]
-  :vat       => ["#16246b", "#a9c6ee", "#2449a6", "#f3e7cd", "#16246b", "#f2247f"]
-  :harmattan => ["#27245f", "#e9a114", "#a3341b", "#f6d995", "#5e1d2d", "#ee7622"]
-  :hibiscus  => ["#086559", "#f2247f", "#222a80", "#ffb3c7", "#8c0f4d", "#e9b21c"]
+table dyes_of(named: NamedPalette) -> [u32; 6] {
+  :market    => [0x222a80, 0xe9a114, 0x3049b8, 0xf2247f, 0x222a80, 0xf6cf6e]
+  :vat       => [0x16246b, 0xa9c6ee, 0x2449a6, 0xf3e7cd, 0x16246b, 0xf2247f]
+  :harmattan => [0x27245f, 0xe9a114, 0xa3341b, 0xf6d995, 0x5e1d2d, 0xee7622]
+  :hibiscus  => [0x086559, 0xf2247f, 0x222a80, 0xffb3c7, 0x8c0f4d, 0xe9b21c]
 }
 
-pub fn Palette.color(self, vat: Vat) -> Literal { dyes(self)[vat] }
+pub fn NamedPalette.palette(self) -> Palette {
+  var dyes = [cotton; 6]
+  for vat in 0..6 { dyes[vat] = rgb(dyes_of(self)[vat]) }
 
-pub fn is_dark(vat: Vat) -> Bool { vat % 2 == 0 }
+  Palette { dyes, ink: rgb(@ink), ground: rgb(@ink) }
+}
 
-// The dye across the ring, which is bright on a dark one, and dark on a bright one.
-pub fn Palette.accent(self, vat: Vat) -> Literal { @color((vat + 3) % 6) }
+pub fn Palette.named(self) -> NamedPalette? {
+  claim every named: NamedPalette { (result == named) == (named.palette() == self) }
 
-// Each vat's dye differs from the next one's, and from its own accent.
-claim every palette: Palette {
-  every vat in 0..6 {
-    palette.color(vat) != palette.color((vat + 1) % 6) and palette.color(vat) != palette.accent(vat)
+  NamedPalette.all.first_where(named => named.palette() == self)
+}
+
+pub fn Palette.color(self, vat: Vat) -> Color { @dyes[vat] }
+
+// This is the only way in for colors that someone has chosen.
+pub fn Palette.of(dyes: [Color; 6], ink: Color, ground: Color) -> Palette? {
+  spec neighbors_differ = every vat in 0..6 { dyes[vat] != dyes[(vat + 5) % 6] }
+  claim (result is not none) == (neighbors_differ and contrast(ink, cotton).is_at_least(9))
+  claim if result is some(made) {
+    made.dyes == dyes and made.ink == ink and made.ground == ground
   }
+
+  for vat in 0..6 {
+    if dyes[vat] == dyes[(vat + 1) % 6] { return none }
+  }
+
+  if not contrast(ink, cotton).is_at_least(least_ink_contrast) { return none }
+  Palette { dyes, ink, ground }
 }

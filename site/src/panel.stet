@@ -1,6 +1,6 @@
 // The settings, beside the canyon.
 import ./design { Rounds }
-import ./palettes { Palette }
+import ./palettes { NamedPalette }
 import ./pattern_picker { Patterns }
 import ./spaces { Shape }
 import ./studio
@@ -40,15 +40,18 @@ view Weavers() {
 view Cloth() {
   <section>
     <div class="setting" role="group" aria-label="Dyes">
-      <h2>"Dyes" <small>{studio.design.palette.title}</small></h2>
-      for palette in Palette.all {
+      <h2>"Dyes" <small>{studio.design.palette.named()?.title else "Your own"}</small></h2>
+      for named in NamedPalette.all {
+        palette = named.palette()
         <button
           class="plain dyes"
-          aria-label={palette.title}
+          aria-label={named.title}
           aria-pressed={studio.design.palette == palette}
           on.click={studio.set_palette(palette)}
         >
-          for vat in 0..6 { <span style.background-color={palette.color(vat)}></span> }
+          for vat in 0..6 {
+            <span style.background-color="{palette.color(vat).css()}"></span>
+          }
         </button>
       }
     </div>

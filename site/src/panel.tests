@@ -1,5 +1,5 @@
 import test_tabs { css, open_tab }
-import ./helpers { export, open_at, thread }
+import ./helpers { export, on_page, open_at, thread }
 
 with test_tabs
 
@@ -28,7 +28,7 @@ test "a new catcher changes the others' throws, so that the ring stays whole" {
 test "other dyes color the same thread" {
   tab = open_tab("/")
   before = thread(tab)
-  green = css(".gorge path[fill='#086559']")
+  green = css(".gorge path[fill='#086559ff']")
   expect tab.count(green) == 0
   tab.click("Hibiscus")
   expect tab.count(green) > 0 and thread(tab) == before
@@ -60,7 +60,7 @@ test "the tally counts every space in the file" {
 test "a swatch shows all of its palette's dyes" {
   tab = open_at(0)
   for dye in ["#222a80", "#e9a114", "#3049b8", "#f2247f", "#f6cf6e"] {
-    expect tab.count(css(".pattern:first-child path[fill='{dye}']")) > 0
+    expect tab.count(css(".pattern:first-child path[fill='{on_page(dye)}']")) > 0
   }
 }
 

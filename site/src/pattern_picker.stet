@@ -30,11 +30,11 @@ view Swatch(design: Design) {
   <svg
     viewBox="0 0 {canyon_width} 640"
     aria-hidden="true"
-    style.background-color={design.palette.ink}
+    style.background-color="{design.palette.ink.css()}"
   >
     for patch in patches(@laid, DyePlan(design)) key patch.id() {
-      <path d={outline(patch.space)} fill={design.palette.color(patch.vat)}/>
+      <path d={outline(patch.space)} fill="{design.palette.color(patch.vat).css()}"/>
     }
-    <path d={thread_path(@laid)} fill="none" stroke={cotton} stroke-width="3"/>
+    <path d={thread_path(@laid)} fill="none" stroke="{cotton.css()}" stroke-width="3"/>
   </svg>
 }

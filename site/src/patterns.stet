@@ -1,7 +1,7 @@
 // Designs to start from.
 import random
 import ./design { Design, Habit, Slack, Stroll, least_stroll, most_slack, most_stroll }
-import ./palettes { Palette }
+import ./palettes { NamedPalette, Palette }
 import ./weavers { Weaver }
 
 fn hang(stroll: Stroll, slack: Slack) -> Habit { Habit { stroll, slack } }
@@ -20,28 +20,28 @@ pub const samples: List<Pattern> = [
     title: "Shoal",
     design: Design {
       habits: [hang(14, 12), lob(15, 13), hang(18, 14), lob(20, 24), hang(14, 9), lob(17, 22)],
-      palette: :vat,
+      palette: NamedPalette.vat.palette(),
     },
   },
   Pattern {
     title: "Canoes",
     design: Design {
       habits: [hang(12, 18), hang(14, 4), hang(15, 24), hang(13, 0), hang(18, 18), hang(20, 4)],
-      palette: :harmattan,
+      palette: NamedPalette.harmattan.palette(),
     },
   },
   Pattern {
     title: "Palms",
     design: Design {
       habits: [lob(10, 21), hang(18, 20), hang(19, 14), hang(14, 22), hang(11, 13), hang(14, 15)],
-      palette: :hibiscus,
+      palette: NamedPalette.hibiscus.palette(),
     },
   },
   Pattern {
     title: "Cowries",
     design: Design {
       habits: [hang(10, 14), lob(10, 14), hang(10, 14), lob(10, 14), hang(10, 14), lob(10, 14)],
-      palette: :vat,
+      palette: NamedPalette.vat.palette(),
     },
   },
   Pattern {

@@ -1,9 +1,10 @@
 // How a space is printed. The page and the exported file both draw these marks, so they agree.
 import ./crackle { crackle }
 import ./dye { DyePlan, Vat }
-import ./fillings { Inks, filling }
+import ./fillings { filling }
+import ./inks { inks_on }
 import ./marks { Mark }
-import ./palettes { Palette, cotton, is_dark }
+import ./palettes { Palette }
 import ./paths { Point, outline }
 import ./spaces { Space, closed_spaces }
 import ./thread { Throw }
@@ -43,14 +44,12 @@ pub fn Patch.origin(self) -> Int { @space.top[0].throw.curve.west }
 
 pub fn Patch.marks(self, palette: Palette) -> List<Mark> {
   space = @space.raised(@origin())
-  fine = if is_dark(@vat) { cotton } else { palette.ink }
+  inks = inks_on(palette, @vat)
   dyed: List<Mark> = [
-    Mark { path: outline(space), fill: palette.accent(@vat) },
+    Mark { path: outline(space), fill: inks.accent },
     Mark { path: outline(space, slip), fill: palette.color(@vat) },
   ]
 
-  on_cotton = if is_dark(@vat) { palette.color(@vat) } else { palette.accent(@vat) }
-  inks = Inks { accent: palette.accent(@vat), fine, on_cotton, darkest: palette.ink }
-  cracks = Mark { path: crackle(space), stroke: fine, width: 0.45 }
+  cracks = Mark { path: crackle(space), stroke: inks.fine, width: 0.45 }
   (dyed + filling(space, inks) + [cracks]).filter(mark => not mark.path.is_empty())
 }

@@ -1,4 +1,5 @@
 import ./design { Design }
+import ./helpers { written }
 import ./patterns { first_design }
 import ./plain_dye { counted_vat }
 import ./repeat { one_repeat }
@@ -21,9 +22,9 @@ test "no space is so thin that its marks go wrong" (design: Design) {
 test "a roomy space has an undercoat, slipped dye, a filling and crackle" {
   found = patches(throws(first_design, 0, 6), DyePlan(first_design))
   patch = found.max_by(it => it.space.width()) else panic("nothing was closed")
-  marks = patch.marks(:market)
-  expect marks[0].fill == Palette.market.accent(patch.vat)
-  expect marks[1].fill == Palette.market.color(patch.vat)
+  marks = patch.marks(first_design.palette)
+  expect marks[0].fill == first_design.palette.color((patch.vat + 3) % 6)
+  expect marks[1].fill == first_design.palette.color(patch.vat)
   expect marks[1].path != marks[0].path
   expect marks.size >= 4 and marks[marks.size - 1].width < 1.0
 }
@@ -69,6 +70,6 @@ test "finished spaces with one thread between them are different colors" (design
 }
 
 test "the first cloth is printed in indigo, ochre and hot pink" {
-  dyes = one_repeat(first_design).map(patch => "{patch.marks(first_design.palette)[1].fill}")
+  dyes = one_repeat(first_design).map(patch => written(patch.marks(first_design.palette)[1].fill))
   for dye in ["#222a80", "#e9a114", "#f2247f"] { expect dyes.has(dye) }
 }

@@ -1,5 +1,5 @@
 import ./design { Habit }
-import ./patterns { surprise }
+import ./patterns { first_design, surprise }
 
 test "more throws on either side would change nothing in a repeat" (design: Design) {
   all = patches(throws(design, -72, 192), DyePlan(design))
@@ -23,7 +23,7 @@ test "a repeat's spaces keep within its extent and its copies, at the most extre
 }
 
 test "a tile has every copy of a space that reaches it" (seed: u16) {
-  design = surprise(seed, :market)
+  design = surprise(seed, first_design.palette)
   (length, drawn) = (design.rounds * 240, shifts(design))
   for patch in one_repeat(design) {
     (top, bottom) = patch.space.fine_span(patch.space.heart().0)

@@ -1,5 +1,6 @@
 // The exported file.
 import markup
+import ./color { Color }
 import ./design { Design, Rounds }
 import ./marks { Mark }
 import ./palettes { Palette }
@@ -43,7 +44,7 @@ pub fn tile_svg(design: Design, layout: Layout) -> Text {
     <g id="spaces">{spaces(repeat, design.palette)}</g>
     <g id="strip">{stamps(design, repeat).map(copy_of_space)}<g id="thread">{paths(tile_thread(design))}</g></g>
     <pattern id="cloth" width="{width}" height="{height}" patternUnits="userSpaceOnUse">
-    <rect x="-20" y="-20" width="{width + 40}" height="{height + 40}" fill="{design.palette.ink}"/>
+    <rect x="-20" y="-20" width="{width + 40}" height="{height + 40}" fill="{design.palette.ground.hex()}"/>
     <rect width="{width}" height="{height}" fill="url(#ground)"/>
     {layout.placings().map(placing => copy_of_strip(placing))}
     </pattern>
@@ -58,7 +59,7 @@ pub fn tile_svg(design: Design, layout: Layout) -> Text {
 fn ground_dots(design: Design) -> Html {
   """
     <pattern id="ground" width="{ground_spacing}" height="{ground_spacing}" patternUnits="userSpaceOnUse">
-    <g fill="{design.palette.color(2)}"><circle cx="5" cy="5" r="2"/><circle cx="15" cy="15" r="2"/></g>
+    <g fill="{design.palette.color(2).hex()}"><circle cx="5" cy="5" r="2"/><circle cx="15" cy="15" r="2"/></g>
     </pattern>
     """
 }
@@ -67,9 +68,11 @@ fn paths(marks: [Mark]) -> List<Html> { marks.map(path) }
 
 fn path(mark: Mark) -> Html {
   """
-    <path d="{mark.path}" fill="{mark.fill}" stroke="{mark.stroke}" stroke-width="{mark.width}"/>
+    <path d="{mark.path}" fill="{paint(mark.fill)}" stroke="{paint(mark.stroke)}" stroke-width="{mark.width}"/>
     """
 }
+
+fn paint(shade: Color?) -> Text { shade?.hex() else "none" }
 
 fn spaces(repeat: [Patch], palette: Palette) -> List<Html> {
   var groups = List<Html>()

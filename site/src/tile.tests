@@ -1,4 +1,5 @@
 import ./dye { DyePlan }
+import ./helpers { written }
 import ./link
 import ./paths { thread_path }
 import ./patterns { first_design }
@@ -47,8 +48,8 @@ fn painted(mark: Mark, place: Place) -> Painted {
   Painted {
     place,
     path: mark.path,
-    fill: "{mark.fill}",
-    stroke: "{mark.stroke}",
+    fill: written(mark.fill),
+    stroke: written(mark.stroke),
     width: mark.width,
   }
 }
@@ -102,7 +103,7 @@ test "in each strip, the thread is painted last, as cotton on a dark edge" (
     (edge, core) = (layers[layers.size - 2], layers[layers.size - 1])
     expect core.path.contains(thread_path(throws(design, 0, design.rounds * 6))[1..])
     expect (core.place, core.fill, core.stroke) == (strip, "none", "#fbf0d9")
-    expect edge == Painted { ..core, stroke: "{design.palette.ink}", width: edge.width }
+    expect edge == Painted { ..core, stroke: design.palette.ink.hex(), width: edge.width }
     expect edge.width > core.width >= 1.0
   }
 }
@@ -197,7 +198,7 @@ fn expect_no_seam(design: Design, layout: Layout) {
 
       // The file's numbers are rounded to a tenth, which only matters right under the thread.
       if depths.any(depth => depth.abs() < 0.1) { continue }
-      expect dyes_at(drawn, x, edge) == on_seam.map(_ => "{dye}")
+      expect dyes_at(drawn, x, edge) == on_seam.map(_ => dye.hex())
     }
   }
 }

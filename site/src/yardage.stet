@@ -27,7 +27,7 @@ pub view Yardage(design: Design, layout: Layout, shows_joins: Bool) {
         patternUnits="userSpaceOnUse"
       >
         for at in [5, 15] {
-          <circle cx={at} cy={at} r="2" fill={design.palette.color(2)}/>
+          <circle cx={at} cy={at} r="2" fill="{design.palette.color(2).css()}"/>
         }
       </pattern>
       <g id="spaces">
@@ -42,7 +42,7 @@ pub view Yardage(design: Design, layout: Layout, shows_joins: Bool) {
         <Marks marks={tile_thread(design)}/>
       </g>
       <pattern id="cloth" width={layout.width} height={length} patternUnits="userSpaceOnUse">
-        <rect width={width} height={height} fill={design.palette.ink}/>
+        <rect width={width} height={height} fill="{design.palette.ground.css()}"/>
         <rect width={width} height={height} fill="url(#ground)"/>
         for placing in layout.placings() { <use href="#strip" transform={placing}/> }
         if shows_joins {

@@ -1,6 +1,6 @@
 // The preview is drawn by views and the file by text, so these hold the one to the other.
 import test_tabs { BrowserTab, css }
-import ./helpers { open_at, selector }
+import ./helpers { on_page, open_at, selector }
 import ./svg_reader { Picture, read_picture }
 
 with test_tabs
@@ -25,7 +25,7 @@ test "the preview is filled with the file's tile, on the file's ground" {
   expect has_one(tab, "> {sheet}[fill='url(#cloth)']:last-child")
 
   tile = "#cloth[width='{file.frame.right}'][height='{file.frame.bottom}']{units}"
-  ground = "{sheet}[fill='{file.ground.color}'] + {sheet}[fill='url(#ground)']"
+  ground = "{sheet}[fill='{on_page(file.ground.color)}'] + {sheet}[fill='url(#ground)']"
   strips = placings.split(',').list().map(it => "use[href='#strip'][transform='{it}']")
   expect has_one(tab, "{tile} > {ground} + {strips.join(" + ")}:last-child")
 
@@ -33,7 +33,7 @@ test "the preview is filled with the file's tile, on the file's ground" {
   for dot in file.ground.dots {
     radius = (dot.right - dot.left) / 2
     circle = "circle[cx='{dot.left + radius}'][cy='{dot.top + radius}'][r='{radius}']"
-    expect has_one(tab, "{cell} > {circle}[fill='{file.ground.dot_color}']")
+    expect has_one(tab, "{cell} > {circle}[fill='{on_page(file.ground.dot_color)}']")
   }
 }
 
