@@ -19,4 +19,5 @@ main.dark {
 
 svg { stroke-linecap: round; stroke-linejoin: round }
 
-.toasts { --toasts-inset: auto 1rem 4.5rem auto }
+/* They keep clear of the buttons and the tally. */
+.toasts { --toasts-inset: auto 1rem 6rem auto }

@@ -30,9 +30,9 @@ def uncut(svg, width, height):
 
 
 class Tile(BrowserTest):
-    def export(self, setting, layout):
+    def export(self, settings, layout):
         self.open_site()
-        for label in "Back to the start", setting, "Export", layout, "Download SVG":
+        for label in "Back to the start", *settings, "Export", layout, "Download SVG":
             self.click(label)
         return wait_for("the file", lambda: next(self.folder.glob("*.svg"), None))
 
@@ -61,13 +61,13 @@ class Tile(BrowserTest):
                 self.assertLess(off_by, ANTIALIASING, f"there's a seam from {line[0]}")
 
     def test_watchers_as_strips(self):
-        self.expect_tile(self.export("Watchers", "Strips"), 800, 480)
+        self.expect_tile(self.export(["Watchers"], "Strips"), 800, 480)
 
     def test_watchers_with_three_rounds(self):
-        self.expect_tile(self.export("3 rounds", "Strips"), 800, 720)
+        self.expect_tile(self.export(["Repeat", "3 rounds"], "Strips"), 800, 720)
 
     def test_carnival_mirrored(self):
-        self.expect_tile(self.export("Carnival", "Mirrored"), 1440, 960)
+        self.expect_tile(self.export(["Carnival"], "Mirrored"), 1440, 960)
 
 
 unittest.main()

@@ -1,5 +1,5 @@
-import test_tabs { css, open_tab, wait }
-import ./helpers { export, open_at, thread }
+import test_tabs { css, open_tab, role, wait }
+import ./helpers { click_under, export, open_at, thread }
 
 with test_tabs
 
@@ -8,8 +8,8 @@ test "a reload and a copied link both weave the same cloth" {
   tab = open_at(0)
   tab.type("Bisi's stroll", "19")
   tab.type("Ama throws to", "Tunde")
-  tab.click("Harmattan")
-  tab.click("3 rounds")
+  click_under(tab, "Dyes", "Harmattan")
+  click_under(tab, "Repeat", "3 rounds")
   tab.click("Sefu lobs it high")
   file = export(tab)
   tab.reload()
@@ -28,7 +28,7 @@ test "a damaged link says so, and shows the first cloth" {
 test "Undo and Redo go a change at a time, and skip what changed nothing" {
   tab = open_at(6)
   first = thread(tab)
-  tab.click("Market day")
+  click_under(tab, "Dyes", "Market day")
   expect tab.is_disabled("Undo")
   tab.click("Ama lobs it high")
   second = thread(tab)
@@ -39,7 +39,7 @@ test "Undo and Redo go a change at a time, and skip what changed nothing" {
   expect thread(tab) == first and tab.is_disabled("Undo") and not tab.is_checked("Ama lobs it high")
   tab.click("Redo")
   expect thread(tab) == second
-  tab.click("4 rounds")
+  click_under(tab, "Repeat", "4 rounds")
   expect tab.is_disabled("Redo")
 }
 
@@ -108,20 +108,22 @@ test "N plays one throw, and P plays on" {
 const first_link = "ama.10.18-kofi.14.12.lob-bisi.16.8-tunde.10.16.lob-nia.12.20-sefu.16.4-2-market"
 
 test "each kind of change goes into the address by itself, and so do its Undo and Redo" {
-  (control, typed, from, to) = each(
-    ("Nia's stroll", "19", "nia.12.20", "nia.19.20"),
-    ("Nia's slack", "3", "nia.12.20", "nia.12.3"),
+  (topic, control, typed, from, to) = each(
+    ("Weavers", "Nia's stroll", "19", "nia.12.20", "nia.19.20"),
+    ("Weavers", "Nia's slack", "3", "nia.12.20", "nia.12.3"),
     (
+      "Weavers",
       "Bisi throws to",
       "Sefu",
       "tunde.10.16.lob-nia.12.20-sefu.16.4",
       "sefu.16.4-nia.12.20-tunde.10.16.lob",
     ),
-    ("Nia lobs it high", "", "nia.12.20", "nia.12.20.lob"),
-    ("3 rounds", "", "-2-", "-3-"),
-    ("Indigo vat", "", "market", "vat"),
+    ("Weavers", "Nia lobs it high", "", "nia.12.20", "nia.12.20.lob"),
+    ("Repeat", "3 rounds", "", "-2-", "-3-"),
+    ("Dyes", "Indigo vat", "", "market", "vat"),
   )
   tab = open_at(0)
+  tab.click(role(:tab, topic))
   if typed.is_empty() { tab.click(control) } else { tab.type(control, typed) }
   expect tab.address() == "/?cloth={first_link.replace(from, to)}"
   tab.click("Undo")

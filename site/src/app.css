@@ -4,7 +4,7 @@ main {
   height: 100dvh;
 }
 
-header { grid-area: title; padding: 16px 20px 10px }
+header { grid-area: title; padding: 10px 20px 6px }
 h1 { margin: 0; font: 700 1.6rem/1.15 var(--font-heading) }
 h1 em { color: #f3b73c; font-weight: 400 }
 header p { margin: 4px 0 0; color: var(--muted-foreground); font-size: 0.85rem }

@@ -1,5 +1,5 @@
 import test_tabs { css }
-import ./helpers { export, on_page, open_at }
+import ./helpers { click_under, export, on_page, open_at }
 import ./svg_reader { Area, read_picture }
 
 with test_tabs
@@ -33,7 +33,7 @@ test "the tile is the size that the dialog says" {
   (choice, width, name) = each(("Strips", 800, "strip"), ("Mirrored", 1440, "mirrored"))
   (rounds, height) = each((2, 480), (3, 720), (4, 960))
   tab = open_at(0)
-  tab.click("{rounds} rounds")
+  click_under(tab, "Repeat", "{rounds} rounds")
   tab.click("Export")
   tab.click(choice)
   expect tab.has_text(css("dialog"), "one tile of {width} × {height},")
@@ -47,6 +47,6 @@ test "the tile is the size that the dialog says" {
 test "Watchers as strips is a picture of 800 by 480, and of 800 by 720 with 3 rounds" {
   tab = open_at(0)
   expect export(tab).cut('>').0.contains(` width="800" height="480"`)
-  tab.click("3 rounds")
+  click_under(tab, "Repeat", "3 rounds")
   expect export(tab).cut('>').0.contains(` width="800" height="720"`)
 }

@@ -1,4 +1,4 @@
-import test_tabs { BrowserTab, css, open_tab }
+import test_tabs { BrowserTab, css, open_tab, role }
 import ./color { Color }
 import ./marks { Mark }
 
@@ -16,6 +16,13 @@ pub fn open_at(throws: Int, address: Str = "/") -> BrowserTab {
   tab.click("Back to the start")
   tab.type("Throws woven", "{throws}")
   tab
+}
+
+// Presses a button that's under one of the settings' tabs, and goes back to the weavers.
+pub fn click_under(tab: BrowserTab, topic: Str, button: Str) {
+  tab.click(role(:tab, topic))
+  tab.click(button)
+  tab.click(role(:tab, "Weavers"))
 }
 
 pub fn export(tab: BrowserTab) -> Text {

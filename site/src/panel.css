@@ -1,9 +1,25 @@
-aside { grid-area: panel; display: grid; align-content: start; gap: 14px; padding: 4px 20px 16px; overflow-y: auto }
-section { display: grid; gap: 8px }
+aside {
+  --side: 20px;
+  grid-area: panel;
+  display: grid;
+  grid-template: max-content max-content 1fr max-content / minmax(0, 1fr);
+  overflow-y: auto;
+  scroll-padding-block: 3rem;
+}
+
+aside > :global(*) { padding-inline: var(--side) }
+.topic { padding-block: 6px 0 }
+section { display: grid; gap: 4px }
+
+/* The tabs stay in view while the rest scrolls, and so does the tally while a slider can change it. */
+.topics, aside:has(.weavers) .tally { position: sticky; z-index: 1; background: var(--background) }
+.topics { top: 0 }
+.topics :global([role="tab"]) { min-height: 2.25rem }
+.tally { bottom: 0; padding-block: 5px }
 
 h2 { margin: 0; font: 600 0.85rem var(--font-sans) }
 h2 small { margin-left: 8px; color: var(--muted-foreground); font-size: 0.75rem; font-weight: 400 }
-hgroup p { margin: 0; color: var(--muted-foreground); font-size: 0.75rem }
+section p { margin: 0; color: var(--muted-foreground); font-size: 0.75rem }
 
 .weavers { display: grid; grid-template-columns: repeat(2, minmax(0, 1fr)); gap: 6px }
 .route { margin: 0; color: var(--muted-foreground); font-size: 0.8rem; text-align: center }
@@ -18,5 +34,7 @@ hgroup p { margin: 0; color: var(--muted-foreground); font-size: 0.75rem }
 .tally span { padding: 3px 10px; border-radius: 1rem; background: var(--card); font-size: 0.8rem }
 
 @media (max-width: 27rem) {
-  aside { padding: 8px 8px 16px }
+  aside { --side: 8px }
+  .tally { gap: 4px }
+  .tally span { padding-inline: 7px }
 }

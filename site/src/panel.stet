@@ -1,4 +1,5 @@
 // The settings, beside the canyon.
+import widgets/tabs
 import ./design { Rounds }
 import ./palettes { NamedPalette }
 import ./pattern_picker { Patterns }
@@ -9,11 +10,34 @@ import ./weavers { Weaver }
 
 const round_choices: List<Rounds> = [2, 3, 4]
 
+table Topic | title: Str {
+  weavers   | "Weavers"
+  dyes      | "Dyes"
+  repeat    | "Repeat"
+}
+
 pub view Panel() {
+  var topic = Topic.weavers
+
   <aside aria-label="Settings">
     <Patterns/>
-    <Weavers/>
-    <Cloth/>
+    <tabs.Tabs
+      id="topics"
+      class="topics"
+      aria-label="What to change"
+      items={Topic.all}
+      selected={@topic}
+      on.select={@topic = value}
+    >
+      view label(item) { {item.title} }
+    </tabs.Tabs>
+    <tabs.Panel id="topics" class="topic">
+      match @topic {
+        :weavers => <Weavers/>
+        :dyes => <Dyes/>
+        :repeat => <Repeat/>
+      }
+    </tabs.Panel>
     <Tally/>
   </aside>
 }
@@ -37,7 +61,7 @@ view Weavers() {
   </section>
 }
 
-view Cloth() {
+view Dyes() {
   <section>
     <div class="setting" role="group" aria-label="Dyes">
       <h2>"Dyes" <small>{studio.design.palette.named()?.title else "Your own"}</small></h2>
@@ -55,6 +79,11 @@ view Cloth() {
         </button>
       }
     </div>
+  </section>
+}
+
+view Repeat() {
+  <section>
     <div class="setting">
       <h2>"Repeat every"</h2>
       <div class="segmented" role="group" aria-label="Repeat every">
@@ -69,6 +98,7 @@ view Cloth() {
         }
       </div>
     </div>
+    <p>"In a round, the shuttle passes through all six pairs of hands."</p>
   </section>
 }
 

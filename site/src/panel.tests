@@ -1,12 +1,12 @@
-import test_tabs { css, open_tab }
-import ./helpers { export, on_page, open_at, thread }
+import test_tabs { BoundingBox, BrowserTab, css, open_tab, role }
+import ./helpers { click_under, export, on_page, open_at, thread }
 
 with test_tabs
 
 test "stroll, slack and lob each shape the first throw" {
   tab = open_tab("/")
   tab.type("Ama throws to", "Kofi")
-  tab.click("2 rounds")
+  click_under(tab, "Repeat", "2 rounds")
   tab.type("Kofi's stroll", "10")
   tab.type("Ama's slack", "5")
   expect thread(tab).starts_with("M0.0 0.0Q360.0 120.0 720.0 40.0Q")
@@ -30,7 +30,7 @@ test "other dyes color the same thread" {
   before = thread(tab)
   green = css(".gorge path[fill='#086559ff']")
   expect tab.count(green) == 0
-  tab.click("Hibiscus")
+  click_under(tab, "Dyes", "Hibiscus")
   expect tab.count(green) > 0 and thread(tab) == before
 }
 
@@ -76,7 +76,7 @@ test "a pattern is marked for as long as it's unchanged" {
 
 test "a surprise keeps the dyes, and can be undone" {
   tab = open_at(6)
-  tab.click("Hibiscus")
+  click_under(tab, "Dyes", "Hibiscus")
   before = thread(tab)
   tab.click("Surprise me")
   expect thread(tab) != before and tab.address().ends_with("-hibiscus")
@@ -87,4 +87,34 @@ test "a surprise keeps the dyes, and can be undone" {
 test "under the weavers' heading, it says what a stroll is and how slack is counted" {
   expect open_at(0).texts(css("hgroup > *"))
     == ["The weavers", "A stroll is the paces between catches. Slack is counted in hands."]
+}
+
+fn is_in_panel(tab: BrowserTab, box: BoundingBox) -> Bool {
+  panel = tab.bounding_box(css("aside"))
+  panel.y <= box.y and (box.y + box.height).round() <= (panel.y + panel.height).round()
+}
+
+test "at 1280 by 720, one click shows the whole of any topic, and the tally too" {
+  tab = open_at(0)
+  tab.resize(1280, 720)
+  for (topic, control) in [
+    ("Dyes", "Hibiscus"), ("Repeat", "4 rounds"), ("Weavers", "Sefu's slack"),
+  ] {
+    tab.click(role(:tab, topic))
+    (settings, tally) = (tab.bounding_box(role(:tabpanel)), tab.bounding_box(css(".tally")))
+    expect tab.is_visible(control) and not settings.overlaps(tally)
+    expect (tab.bounding_boxes(role(:tab)) + [settings, tally]).all(box => is_in_panel(tab, box))
+  }
+}
+
+test "the tally is in view while any slider moves, even where the settings have to scroll" {
+  set_time_limit(120s)
+  (width, height) = each((1280, 720), (1280, 560), (360, 740))
+  tab = open_at(0)
+  tab.resize(width, height)
+  for slider in ["Sefu's slack", "Bisi's stroll", "Ama's stroll"] {
+    tab.press_in(slider, "right")
+    pinned = tab.bounding_boxes(css(".tally, [role=tablist]"))
+    expect pinned.all(box => is_in_panel(tab, box) and not box.overlaps(tab.bounding_box(slider)))
+  }
 }

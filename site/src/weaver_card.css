@@ -3,7 +3,7 @@
   --ring: var(--weaver);
   display: grid;
   gap: 1px;
-  padding: 8px 10px;
+  padding: 6px 10px 4px;
   border-radius: 10px;
   background: var(--card);
   color: var(--muted-foreground);
