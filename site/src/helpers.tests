@@ -1,9 +1,16 @@
 import test_tabs { BrowserTab, css, open_tab, role }
 import ./color { Color }
+import ./dye { DyePlan }
 import ./marks { Mark }
+import ./patterns { first_design }
+import ./print { patches }
+import ./thread as laying
 
 // With no slack, the thread closes nothing.
 pub const taut = "/?cloth=ama.10.0-kofi.10.0-bisi.10.0-tunde.10.0-nia.10.0-sefu.10.0-2-market"
+
+pub const watchers_link =
+  "/?cloth=ama.10.18-kofi.14.12.lob-bisi.16.8-tunde.10.16.lob-nia.12.20-sefu.16.4-2-market"
 
 pub fn thread(tab: BrowserTab) -> Text {
   tab.attribute(css(".thread path:last-child"), "d") else panic("there's no thread")
@@ -15,6 +22,12 @@ pub fn open_at(throws: Int, address: Str = "/") -> BrowserTab {
   tab.set_frame_rate(10)
   tab.click("Back to the start")
   tab.type("Throws woven", "{throws}")
+  tab
+}
+
+pub fn open_under(topic: Str, throws: Int) -> BrowserTab {
+  tab = open_at(throws)
+  tab.click(role(:tab, topic))
   tab
 }
 
@@ -46,4 +59,20 @@ pub fn written(shade: Color?) -> Text { shade?.hex() else "none" }
 
 pub fn mark_selector(mark: Mark) -> Text {
   selector(mark.path, written(mark.fill), written(mark.stroke), mark.width)
+}
+
+// The color of each mark in the last eye of Watchers. With an iris, those are its sliver, dye,
+// ripples, white, rays, pupil and crackle.
+pub fn lowest_eye(tab: BrowserTab) -> Text {
+  all = patches(laying.throws(first_design, 0, 72), DyePlan(first_design))
+  eyes = all.filter(it => it.space.shape() == :eye)
+  lowest = eyes.max_by(it => it.space.heart().1) else panic("there's no eye")
+  marks = ".dyed > :nth-child({(all.find(lowest) else panic("it's lost")) + 1}) > path"
+  paints = List.filled_by(tab.count(css(marks)), at => {
+    both = ["fill", "stroke"].filter_map(it => tab.attribute(css("{marks}:nth-child({at + 1})"), it))
+    paint = both.first_where(it => it != "none") else panic("it has no color")
+    "{paint.strip_suffix("ff") else panic("it isn't opaque")}"
+  })
+
+  paints.join(" ")
 }

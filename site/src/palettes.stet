@@ -63,3 +63,45 @@ pub fn Palette.of(dyes: [Color; 6], ink: Color, ground: Color) -> Palette? {
   if not contrast(ink, cotton).is_at_least(least_ink_contrast) { return none }
   Palette { dyes, ink, ground }
 }
+
+// One of the eight places for a color.
+pub type Pot = dye(Vat) | ink | ground
+
+pub const pots: List<Pot> = [:dye(0), :dye(1), :dye(2), :dye(3), :dye(4), :dye(5), :ink, :ground]
+
+pub fn Palette.in_pot(self, pot: Pot) -> Color {
+  match pot {
+    :dye(vat) => @dyes[vat]
+    :ink => @ink
+    :ground => @ground
+  }
+}
+
+// The palette with one color changed, unless that's refused.
+pub fn Palette.mixed(self, pot: Pot, entry: Color) -> Palette? {
+  claim (result is none) == match pot {
+    :dye(vat) => entry == @dyes[(vat + 5) % 6] or entry == @dyes[(vat + 1) % 6]
+    :ink => not contrast(entry, cotton).is_at_least(9)
+    :ground => false
+  }
+  claim if result is some(made) {
+    every other: Pot { made.in_pot(other) == if other == pot { entry } else { @in_pot(other) } }
+  }
+
+  var dyes = copy @dyes, ink = @ink, ground = @ground
+  match pot {
+    :dye(vat) => dyes[vat] = entry
+    :ink => ink = entry
+    :ground => ground = entry
+  }
+
+  Palette.of(dyes, ink, ground)
+}
+
+pub fn Palette.turned(self) -> Palette {
+  claim every vat in 0..6 { result.dyes[(vat + 1) % 6] == @dyes[vat] }
+  claim result.ink == @ink and result.ground == @ground
+
+  [one, two, three, four, five, six] = @dyes
+  Palette { ..self, dyes: [six, one, two, three, four, five] }
+}

@@ -38,3 +38,9 @@ section p { margin: 0; color: var(--muted-foreground); font-size: 0.75rem }
   .tally { gap: 4px }
   .tally span { padding-inline: 7px }
 }
+
+/* A phone's keyboard leaves too little room to spare any for the tabs. */
+@media (max-height: 30rem) {
+  .topics { position: static }
+  aside { scroll-padding-top: 0 }
+}

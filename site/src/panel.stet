@@ -1,6 +1,7 @@
 // The settings, beside the canyon.
 import widgets/tabs
 import ./design { Rounds }
+import ./mixer { Mixer }
 import ./palettes { NamedPalette }
 import ./pattern_picker { Patterns }
 import ./spaces { Shape }
@@ -79,6 +80,7 @@ view Dyes() {
         </button>
       }
     </div>
+    <Mixer/>
   </section>
 }
 

@@ -2,17 +2,18 @@
 import router
 import extra/undo { History }
 import widgets/toasts
+import ./color { Color }
 import ./design { Design, Habit, Rounds }
 import ./link
-import ./palettes { Palette }
+import ./palettes { Palette, Pot }
 import ./patterns { first_design }
 import ./repeat { one_repeat }
 import ./weavers { Route, Weaver }
 
 pub var design = linked_design() else first_design
 
-// This lags behind while a slider is held, so that a whole drag is one step to undo.
-var settled = @design
+// This lags behind during a drag or an entry, so that the whole of it is one step to undo.
+pub var settled = @design
 var history = History<Design>.new()
 
 pub live can_undo = @history.can_undo() or @design != @settled
@@ -31,6 +32,13 @@ task report_damaged_link {
 
 // Shows a change at once, as part of a step that `settle` will end.
 pub fn adjust(weaver: Weaver, habit: Habit) { @design.habit(weaver) = habit }
+
+// The same for a color. An entry that's refused takes back all of the step, since it may be the last.
+pub fn try_color(pot: Pot, entry: Color?) -> Bool {
+  mixed = if entry is some(chosen) { @settled.palette.mixed(pot, chosen) } else { none }
+  @design.palette = mixed else @settled.palette
+  mixed is not none
+}
 
 pub fn settle() {
   if @design == @settled { return }
@@ -100,3 +108,5 @@ pub fn surprise() {
 pub fn set_rounds(rounds: Rounds) { choose(Design { ..@design, rounds }) }
 
 pub fn set_palette(palette: Palette) { choose(Design { ..@design, palette }) }
+
+pub fn turn_dyes() { set_palette(@design.palette.turned()) }

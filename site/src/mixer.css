@@ -1,0 +1,12 @@
+.mixer { display: grid; gap: 6px; padding-block: 6px }
+button { justify-self: start; margin: 0 0 6px calc(3rem + 6px) }
+
+/* A refusal has room kept for it, so that nothing moves when one appears. */
+.pot { display: grid; grid-template-columns: 3rem 2.5rem 5.4rem minmax(0, 1fr); align-items: start; gap: 6px }
+label { font-size: 0.8rem; line-height: 2rem }
+input { width: 100%; height: 2rem; min-height: 0 }
+.hex { padding: 0 8px; font-family: ui-monospace, monospace }
+
+.about { display: grid; align-content: center; min-height: 2rem }
+p { margin: 0; color: var(--muted-foreground); font-size: 0.75rem; line-height: 1rem }
+.refusal { color: #ffb0a6 }

@@ -1,0 +1,117 @@
+// The palette's eight colors, each with a picker and a field.
+import icons { Icon }
+import ./color { Color }
+import ./palettes { Pot, least_ink_contrast, pots }
+import ./studio
+
+pub view Mixer() {
+  <div class="mixer">
+    for number, pot in pots key number {
+      if pot == :ink {
+        <button class="small" on.click={studio.turn_dyes()}>
+          <Icon name={icons.rotate_cw}/>"Turn the dyes"
+        </button>
+      }
+      <PotRow number={number} pot={pot}/>
+    }
+  </div>
+}
+
+fn title_of(pot: Pot) -> Text {
+  match pot {
+    :dye(vat) => "Dye {vat + 1}"
+    :ink => "Ink"
+    :ground => "Ground"
+  }
+}
+
+fn why_refused(pot: Pot, entry: Color) -> Text {
+  match pot {
+    :dye(vat) => {
+      neighbors = [(vat + 5) % 6, (vat + 1) % 6]
+      same = neighbors.filter(it => studio.design.palette.color(it) == entry).map(it => "{it + 1}")
+      whom = if same.size == 1 { "neighbor, dye" } else { "neighbors, dyes" }
+      "That matches its {whom} {same.join(" and ")}."
+    }
+    :ink => "Too pale. Ink needs {least_ink_contrast}:1 contrast with cotton."
+    :ground => panic("the ground can be any color")
+  }
+}
+
+// An entry shows as it's made, and becomes a step when it's finished.
+view PotRow(number: Int, pot: Pot) {
+  live hex = studio.design.palette.in_pot(pot).hex()
+
+  // The field keeps a refused entry, so that it can be corrected.
+  var typed: Text? = none
+  var refusal = ""
+
+  fn forget_entry() {
+    @typed = none
+    @refusal = ""
+  }
+
+  // After any step, a refusal may no longer be true.
+  task forget_at_each_step {
+    restart on studio.settled
+
+    forget_entry()
+  }
+
+  fn offer(entry: Color?) {
+    is_taken = studio.try_color(pot, entry)
+    @refusal = if entry is some(refused) and not is_taken { why_refused(pot, refused) } else { "" }
+  }
+
+  fn pick(text: Str) {
+    @typed = none
+    offer(Color.parse(text))
+  }
+
+  fn type_in(text: Str) {
+    before = copy @hex
+    @typed = text
+    offer(Color.parse(text.trim()))
+
+    // Six digits look finished, so they have to outlast a reload even without Enter.
+    if @hex != before { studio.put_in_address() }
+  }
+
+  fn finish_typing() {
+    text = @typed else return
+    if Color.parse(text.trim()) is none { @refusal = "Use six hex digits, such as {@hex}." }
+    if @refusal.is_empty() { @typed = none }
+    studio.settle()
+  }
+
+  <div class="pot" role="group" aria-label="{title_of(pot)} color">
+    <label for="hex-{number}">{title_of(pot)}</label>
+    <input
+      type="color"
+      aria-label="{title_of(pot)} picker"
+      aria-describedby="about-{number}"
+      value={@hex}
+      on.input={pick(value)}
+      on.change={studio.settle()}
+      on.blur={studio.settle()}
+    />
+    <input
+      id="hex-{number}"
+      class="hex"
+      autocomplete="off"
+      autocapitalize="off"
+      spellcheck="false"
+      aria-describedby="about-{number}"
+      aria-invalid={@typed is not none and not @refusal.is_empty()}
+      value={@typed else @hex}
+      on.input={type_in(value)}
+      on.keydown.enter={finish_typing()}
+      on.change={finish_typing()}
+      on.blur={finish_typing()}
+    />
+    <div id="about-{number}" class="about">
+      if pot == :ground { <p>"Shows only in the export and its preview."</p> }
+      <p class="refusal" role="alert">{@refusal}</p>
+    </div>
+  </div>
+}

@@ -1,0 +1,173 @@
+import test_tabs { BrowserTab, css, open_blank_tab, role }
+import ./helpers { export, lowest_eye, on_page, open_under, thread, watchers_link }
+import ./svg_reader { read_picture }
+
+with test_tabs
+
+const market = "#222a80 #e9a114 #3049b8 #f2247f #222a80 #f6cf6e #100f35 #100f35"
+
+fn enter(tab: BrowserTab, field: Str, text: Str) {
+  tab.type(field, text)
+  tab.press("enter")
+}
+
+fn fields(tab: BrowserTab) -> Text { pots.map(pot => tab.value(title_of(pot))).join(" ") }
+
+fn pickers(tab: BrowserTab) -> Text {
+  pots.map(pot => tab.value("{title_of(pot)} picker")).join(" ")
+}
+
+fn palette_name(tab: BrowserTab) -> Text { tab.texts(css("h2 small")).join("") }
+
+// This finds it as a screen reader does.
+fn refusal_at(tab: BrowserTab, field: Str) -> Text {
+  about = tab.attribute(field, "aria-describedby") else panic("nothing describes it")
+  tab.texts(css("#{about} [role=alert]")).join("")
+}
+
+test "a typed dye recolors the canyon in its place, and typing the old one brings back its name" {
+  set_time_limit(120s)
+  tab = open_under("Dyes", 72)
+  before = thread(tab)
+  tab.type("Dye 2", "7FD6C2")
+  expect lowest_eye(tab) == "#222a80 #7fd6c2 #222a80 #fbf0d9 #222a80 #100f35 #100f35"
+  expect tab.count(css(".dyed [fill='#7fd6c2ff']:first-child + [fill='#222a80ff']")) > 0
+  expect palette_name(tab) == "Your own" and tab.count(css(".dyes[aria-pressed=true]")) == 0
+  expect tab.texts(css(".count")) == ["72 of 72"] and thread(tab) == before
+  tab.type("Dye 2", "#e9a114")
+  expect palette_name(tab) == "Market day" and tab.address() == watchers_link
+}
+
+test "where a dye is too like the one across the ring, its marks are fine work's color" {
+  set_time_limit(120s)
+  tab = open_under("Dyes", 72)
+  accented = ["#e9a114", "#f2247f", "#fbf0d9"].map(
+    accent => css(".dyed [fill='{on_page(accent)}']:first-child + [fill='#222a80ff']")
+  )
+  (of_dye_5, of_dye_1) = (tab.count(accented[0]), tab.count(accented[1]))
+  enter(tab, "Dye 2", "#0b5d3b")
+  expect lowest_eye(tab) == "#fbf0d9 #0b5d3b #fbf0d9 #fbf0d9 #0b5d3b #100f35 #fbf0d9"
+  expect accented.map(it => tab.count(it)) == [0, of_dye_1, of_dye_5] and of_dye_1 * of_dye_5 > 0
+}
+
+test "a refused entry is explained beside its field, and changes nothing" {
+  set_time_limit(120s)
+  tab = open_under("Dyes", 0)
+  for (field, text, why) in [
+    ("Dye 6", "#222a80", "That matches its neighbors, dyes 5 and 1."),
+    ("Dye 1", "#f6cf6e", "That matches its neighbor, dye 6."),
+    ("Dye 2", "#abc", "Use six hex digits, such as #e9a114."),
+    ("Dye 3", "teal", "Use six hex digits, such as #3049b8."),
+    ("Dye 4", "7fd6c2f", "Use six hex digits, such as #f2247f."),
+    ("Ground", "", "Use six hex digits, such as #100f35."),
+    ("Ink", "#424242", "Too pale. Ink needs 9:1 contrast with cotton."),
+  ] {
+    enter(tab, field, text)
+    expect refusal_at(tab, field) == why and tab.attribute(field, "aria-invalid") == "true"
+    expect pickers(tab) == market and tab.is_disabled("Undo")
+  }
+
+  tab.reload()
+  expect tab.texts(css(".pattern[aria-pressed=true]")) == ["Watchers"]
+}
+
+test "half an entry is refused only when it's left, and the refusal goes at the next step" {
+  tab = open_under("Dyes", 0)
+  tab.type("Dye 2", "#7fd")
+  expect refusal_at(tab, "Dye 2") == ""
+  tab.focus("Dye 3")
+  expect refusal_at(tab, "Dye 2") != "" and tab.value("Dye 2") == "#7fd"
+  tab.click("Hibiscus")
+  expect refusal_at(tab, "Dye 2") == "" and tab.value("Dye 2") == "#f2247f"
+}
+
+test "a refused entry leaves what could be redone" {
+  tab = open_under("Dyes", 0)
+  enter(tab, "Dye 2", "7FD6C2")
+  tab.click("Undo")
+  expect fields(tab) == market
+  enter(tab, "Dye 2", "0b5d3b0")
+  tab.click("Redo")
+  expect tab.value("Dye 2") == "#7fd6c2"
+}
+
+test "a new ink edges the thread and fills the pupils, and leaves the ground alone" {
+  set_time_limit(120s)
+  tab = open_under("Dyes", 72)
+  enter(tab, "Ink", "#414141")
+  expect tab.attribute(css(".thread path:first-child"), "stroke") == on_page("#414141")
+  expect lowest_eye(tab) == "#222a80 #e9a114 #222a80 #fbf0d9 #222a80 #414141 #414141"
+  file = read_picture(export(tab))
+  expect file.paths[file.paths.size - 2].stroke == "#414141" and file.ground.color == "#100f35"
+  expect file.paths.any(it => it.fill == "#414141")
+  expect file.paths.all(it => it.fill != "#100f35" and it.stroke != "#100f35")
+}
+
+test "the ground shows only in the export and its preview, and says so" {
+  tab = open_under("Dyes", 6)
+  enter(tab, "Ground", "#f3e7cd")
+  expect tab.has_text(css("#about-7"), "Shows only in the export and its preview.")
+  expect tab.count(css(".gorge [fill='#f3e7cdff']")) == 0 and palette_name(tab) == "Your own"
+  tab.click("Export")
+  expect tab.count(css("#cloth > rect[fill='#f3e7cdff']")) == 1
+  expect tab.count(css("#ground > circle[fill='#3049b8ff']")) == 2
+}
+
+test "the dyes turn a place at a time, and six turns bring them home" {
+  set_time_limit(120s)
+  tab = open_under("Dyes", 72)
+  tab.click("Turn the dyes")
+  expect fields(tab) == "#f6cf6e #222a80 #e9a114 #3049b8 #f2247f #222a80 #100f35 #100f35"
+  expect lowest_eye(tab) == "#f2247f #222a80 #f2247f #fbf0d9 #222a80 #100f35 #fbf0d9"
+  for _ in 0..5 { tab.click("Turn the dyes") }
+
+  expect palette_name(tab) == "Market day" and tab.address() == watchers_link
+  tab.click("Undo")
+  expect fields(tab) == "#e9a114 #3049b8 #f2247f #222a80 #f6cf6e #222a80 #100f35 #100f35"
+}
+
+test "each picker and each field sets its own color, as one step that's in the address" {
+  set_time_limit(120s)
+  tab = open_under("Dyes", 0)
+  control = each("", " picker")
+  for at, pot in pots {
+    var wanted = market.words().list()
+    wanted[at] = "#102030"
+    tab.type("{title_of(pot)}{control}", "#102030")
+    tab.focus("Export")
+    expect fields(tab) == wanted.join(" ") and pickers(tab) == fields(tab)
+    expect tab.address() == watchers_link.replace("market", wanted.join(".").replace("#", ""))
+    tab.click("Undo")
+    expect fields(tab) == market and tab.is_disabled("Undo")
+  }
+}
+
+test "a link whose neighboring dyes match is frayed" {
+  tab = open_under("Dyes", 0)
+  enter(tab, "Dye 2", "#0b5d3b")
+  tab.visit(tab.address().replace("0b5d3b", "3049b8"))
+  expect tab.is_visible("That link is frayed, so here's another cloth.")
+  expect tab.texts(css(".pattern[aria-pressed=true]")) == ["Watchers"]
+}
+
+test "on a phone, the cloth is in view beside each color, even with a keyboard's room taken" {
+  set_time_limit(120s)
+  height = each(740, 420)
+  tab = open_blank_tab()
+  tab.add_touch_screen()
+  tab.set_frame_rate(10)
+  tab.resize(360, 740)
+  tab.visit("/")
+  tab.type("Throws woven", "6")
+  tab.click(role(:tab, "Dyes"))
+  tab.resize(360, height)
+  for pot in pots {
+    enter(tab, title_of(pot), "x")
+    (gorge, field) = (tab.bounding_box(css(".gorge")), tab.bounding_box(title_of(pot)))
+    expect gorge.y >= 0.0 and gorge.height > 170.0 and field.y + field.height <= F64(height)
+    expect not tab.bounding_boxes(css(".stage, [role=tablist]")).any(box => box.overlaps(field))
+    expect tab.bounding_boxes(css(".dyed .patch")).count(box => box.overlaps(gorge)) > 2
+  }
+
+  expect not tab.overflows_horizontally(css("html, aside"))
+}
