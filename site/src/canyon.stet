@@ -89,7 +89,7 @@ fn press(event: KeyEvent) {
 view Dyed() {
   <g class="dyed">
     for patch in gorge.dyed key patch.id() {
-      <Printed patch={patch} palette={studio.design.palette}/>
+      <Printed patch={patch} palette={studio.design.palette} fillings={studio.design.fillings}/>
     }
   </g>
 }
@@ -99,7 +99,11 @@ view Blooms() {
     spread = bloom.spread(playback.tick)
     if spread > 0.0 {
       <Blooming number={number} space={bloom.patch.space} spread={spread}>
-        <Printed patch={bloom.patch} palette={studio.design.palette}/>
+        <Printed
+          patch={bloom.patch}
+          palette={studio.design.palette}
+          fillings={studio.design.fillings}
+        />
       </Blooming>
     }
   }

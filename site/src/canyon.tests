@@ -18,7 +18,7 @@ test "every closed space hangs in its place in the gorge, with all its marks in 
   closed = patches(throws(design, 0, 10), DyePlan(design))
   expect tab.count(css(".gorge .patch")) == closed.size and closed.size > 10
   for at, patch in closed {
-    marks = patch.marks(design.palette).map(mark_selector)
+    marks = patch.marks(design.palette, design.fillings).map(mark_selector)
     group = ".dyed > :nth-child({at + 1})[transform='translate(0 {patch.origin()})']"
     expect tab.count(css("{group} > {marks.join(" + ")}:last-child")) == 1
   }
@@ -79,7 +79,7 @@ test "just the new spaces bloom, each through its own drop, as they'll be once t
   expect tab.count(css(".dyed .patch")) == before.size
   expect tab.count(css(".blooming")) == fresh.size and fresh.size > 1
   for at, patch in fresh {
-    marks = patch.marks(design.palette).map(mark_selector)
+    marks = patch.marks(design.palette, design.fillings).map(mark_selector)
     clipped = "[clip-path='url(#bloom-{at})'] > #bloom-{at}"
     group = "[transform='translate(0 {patch.origin()})']"
     expect tab.count(css("{clipped} + {group} > {marks.join(" + ")}")) == 1

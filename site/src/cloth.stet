@@ -1,4 +1,5 @@
 // Views that draw the cloth inside an <svg>.
+import ./fillings { Fillings }
 import ./marks { Mark }
 import ./palettes { Palette }
 import ./print { Patch }
@@ -16,8 +17,8 @@ pub view Marks(marks: [Mark]) {
   }
 }
 
-pub view Printed(patch: Patch, palette: Palette) {
-  live marks = patch.marks(palette)
+pub view Printed(patch: Patch, palette: Palette, fillings: Fillings) {
+  live marks = patch.marks(palette, fillings)
 
   <g class="patch" transform="translate(0 {patch.origin()})"><Marks marks={@marks}/></g>
 }

@@ -1,4 +1,5 @@
 // The settings, which are all that a cloth depends on.
+import ./fillings { Fillings }
 import ./palettes { NamedPalette, Palette }
 import ./weavers { Route, Weaver }
 
@@ -24,6 +25,7 @@ pub data Design {
   route: Route = Route(),
   rounds: Rounds = 2,
   palette: Palette = NamedPalette.market.palette(),
+  fillings: Fillings = Fillings {},
 }
 
 pub fn Design.habit(self, weaver: Weaver) -> edit Habit { @habits[Int(weaver)] }

@@ -1,25 +1,35 @@
-// What's drawn in the wax: an iris in each eye, spots on each scale, and veins in each leaf.
+// What's drawn in the wax. Each family of shapes has a filling.
 import ./inks { Inks }
 import ./marks { Mark }
 import ./palettes { cotton }
 import ./paths { Point, disc, petal }
 import ./room { inside, room_at, roomiest_point, stations }
-import ./spaces { Space }
+import ./spaces { Shape, Space }
+
+pub table Filling | title: Str {
+  iris            | "Iris"
+  spots           | "Spots"
+  veins           | "Veins"
+  plain           | "Plain"
+}
+
+// They're in the order of `Shape.all`.
+pub data Fillings { chosen: [Filling; 3] = [:iris, :spots, :veins] }
+
+pub fn Fillings.in_shape(self, shape: Shape) -> edit Filling { @chosen[Int(shape)] }
 
 // A filling stays this far from the thread.
 const margin = 5.5
 
-pub fn filling(space: Space, inks: Inks) -> List<Mark> {
+pub fn Filling.marks(self, space: Space, inks: Inks) -> List<Mark> {
   center = roomiest_point(space)
   radius = room_at(space, center) - margin
-  if radius < 7.0 {
-    return [Mark { path: dotted_line(space, 0.5), fill: inks.fine }]
-  }
-
-  match space.shape() {
-    :eye => eye(space, center, min(radius, 70.0), inks)
-    :scale => spots(space, radius, inks)
-    :leaf => veins(space, inks)
+  match self {
+    :plain => []
+    _ if radius < 7.0 => [Mark { path: dotted_line(space, 0.5), fill: inks.fine }]
+    :iris => iris(space, center, min(radius, 70.0), inks)
+    :spots => spots(space, radius, inks)
+    :veins => veins(space, inks)
   }
 }
 
@@ -33,7 +43,7 @@ fn round_about(center: Point, radius: F64, turns: F64) -> Point {
   center.plus(radius * angle.cos(), radius * angle.sin())
 }
 
-fn eye(space: Space, center: Point, radius: F64, inks: Inks) -> List<Mark> {
+fn iris(space: Space, center: Point, radius: F64, inks: Inks) -> List<Mark> {
   count = (radius / 2.0).to_int_clamped(8, 20)
   rays = List.filled_by(count, at => {
     turns = F64(at) / F64(count)
@@ -52,7 +62,7 @@ fn eye(space: Space, center: Point, radius: F64, inks: Inks) -> List<Mark> {
   ]
 }
 
-// Arcs that spread from the iris to both corners of an eye.
+// Arcs that spread from the iris to both ends of its space.
 fn ripples(space: Space, center: Point, radius: F64) -> Text {
   var path = ""
   for x in stations(space, 13.0) {

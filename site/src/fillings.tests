@@ -9,14 +9,19 @@ import ./thread { Curve, Throw }
 const market = NamedPalette.market.palette()
 
 // What's printed over the two coats of dye, in the one space between some curves.
-fn waxwork(curves: [(Int, Int, Int)], vat: Int = 0, palette: Palette = market) -> List<Mark> {
+fn waxwork(
+  curves: [(Int, Int, Int)],
+  vat: Int = 0,
+  palette: Palette = market,
+  fillings: Fillings = Fillings {},
+) -> List<Mark> {
   laid = List.filled_by(curves.size, at => {
     (west, east, sag) = curves[at]
     Throw { number: at, thrower: :ama, catcher: :kofi, curve: Curve { west, east, sag } }
   })
 
   [space] = closed_spaces(laid) else panic("there isn't one space")
-  Patch { space, vat }.marks(palette)[2..]
+  Patch { space, vat }.marks(palette, fillings)[2..]
 }
 
 const an_eye = [(0, 0, 100), (0, 0, 0)]
@@ -30,11 +35,40 @@ fn motif(mark: Mark) -> Str {
   if mark.path.has('Q') { "ripples" } else { "crackle" }
 }
 
-test "each shape has its own filling, and all have crackle" {
+test "each shape starts with its own filling, and all have crackle" {
   expect waxwork(an_eye).map(motif) == ["ripples", "dots", "petals", "dots", "crackle"]
   expect waxwork(a_scale).map(motif) == ["dots", "dots", "crackle"]
   expect waxwork(a_leaf).map(motif) == ["petals", "petals", "dots", "crackle"]
   expect waxwork(a_sliver).map(motif) == ["dots", "crackle"]
+}
+
+test "any filling goes in any shape, and changes no other family's" {
+  (filling, wanted) = each(
+    (Filling.iris, "ripples dots petals dots crackle"),
+    (Filling.spots, "dots dots crackle"),
+    (Filling.veins, "petals petals dots crackle"),
+    (Filling.plain, "crackle"),
+  )
+  examples: List<List<(Int, Int, Int)>> = [an_eye[..], a_scale[..], a_leaf[..]]
+  for shape in Shape.all {
+    var fillings = Fillings {}
+    fillings.in_shape(shape) = filling
+    for at, curves in examples {
+      marks = waxwork(curves, fillings: fillings)
+      if at == Int(shape) {
+        expect marks.map(motif).join(" ") == wanted
+      } else {
+        expect marks == waxwork(curves)
+      }
+    }
+  }
+}
+
+test "a narrow space keeps its dotted line, unless its family is plain" {
+  for filling in Filling.all {
+    marks = waxwork(a_sliver, fillings: Fillings { chosen: [filling; 3] })
+    expect marks.map(motif).join(" ") == if filling == :plain { "crackle" } else { "dots crackle" }
+  }
 }
 
 test "no filling is lost against what it's printed on" {
@@ -82,8 +116,10 @@ fn points_on(figure: Str) -> List<Point> {
 const under_thread = 2.5
 
 test "no filling or crack strays past the thread" (design: Design) {
+  set_time_limit(120s)
+  choices = Filling.all.map(filling => Fillings { chosen: [filling; 3] })
   for patch in one_repeat(design) {
-    for mark in patch.marks(design.palette)[2..] {
+    for mark in choices.flat_map(fillings => patch.marks(design.palette, fillings)[2..].list()) {
       for point in mark.path.split('M').list()[1..].flat_map(figure => points_on(figure)) {
         (top, bottom) = patch.space.span(point.x)
         expect F64(patch.space.west()) <= point.x <= F64(patch.space.east())

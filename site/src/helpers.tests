@@ -69,7 +69,8 @@ pub fn lowest_eye(tab: BrowserTab) -> Text {
   lowest = eyes.max_by(it => it.space.heart().1) else panic("there's no eye")
   marks = ".dyed > :nth-child({(all.find(lowest) else panic("it's lost")) + 1}) > path"
   paints = List.filled_by(tab.count(css(marks)), at => {
-    both = ["fill", "stroke"].filter_map(it => tab.attribute(css("{marks}:nth-child({at + 1})"), it))
+    both =
+      ["fill", "stroke"].filter_map(it => tab.attribute(css("{marks}:nth-child({at + 1})"), it))
     paint = both.first_where(it => it != "none") else panic("it has no color")
     "{paint.strip_suffix("ff") else panic("it isn't opaque")}"
   })

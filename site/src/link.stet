@@ -1,8 +1,10 @@
 // A design as text for an address, such as "ama.10.18-kofi.14.12.lob-…-2-market". The weavers are
 // in the order of their turns, and are followed by the rounds and the palette. A palette with no
-// name is written as its dyes, its ink and its ground, as in "222a80.7fd6c2.….100f35".
+// name is written as its dyes, its ink and its ground, as in "222a80.7fd6c2.….100f35". Fillings
+// come last, as in "-veins.plain.iris", unless they're the ones that a design starts with.
 import ./color { Color }
 import ./design { Design, Habit, Rounds, Slack, Stroll }
+import ./fillings { Filling, Fillings }
 import ./palettes { NamedPalette, Palette }
 import ./weavers { Weaver }
 
@@ -12,7 +14,9 @@ pub fn encode(design: Design) -> Text {
     "{weaver.name}.{habit.stroll}.{habit.slack}{if habit.lobs { ".lob" } else { "" }}"
   })
 
-  "{turns.join("-")}-{design.rounds}-{encode_palette(design.palette)}"
+  start = "{turns.join("-")}-{design.rounds}-{encode_palette(design.palette)}"
+  if design.fillings == Fillings {} { return start }
+  "{start}-{design.fillings.chosen.map(filling => filling.name).join(".")}"
 }
 
 fn encode_palette(palette: Palette) -> Text {
@@ -27,11 +31,12 @@ pub fn decode(text: Str) -> Design? {
   claim if result is some(found) { encode(found) == text }
 
   parts = text.split('-').list()
-  if parts.size != 8 { return none }
+  if parts.size < 8 { return none }
   var design = Design {
     habits: [Habit { stroll: 10, slack: 0 }; 6],
     rounds: try Rounds.of(try parts[6].to_int()),
     palette: try decode_palette(parts[7]),
+    fillings: if parts.size > 8 { try decode_fillings(parts[8]) } else { Fillings {} },
   }
 
   for turn in 0..6 {
@@ -40,7 +45,7 @@ pub fn decode(text: Str) -> Design? {
     if turn > 0 { design.route.aim(design.route.thrower(turn - 1), weaver) }
   }
 
-  // This refuses a route that names someone twice, or doesn't cross the canyon.
+  // This refuses a route that names someone twice or doesn't cross the canyon, and any stray word.
   if encode(design) == text { design } else { none }
 }
 
@@ -61,4 +66,10 @@ fn decode_palette(text: Str) -> Palette? {
   found = text.split('.').list().filter_map(word => Color.parse(word))
   [one, two, three, four, five, six, ink, ground] = found else return none
   Palette.of([one, two, three, four, five, six], ink, ground)
+}
+
+fn decode_fillings(text: Str) -> Fillings? {
+  found = text.split('.').list().filter_map(word => Filling.from_name(word))
+  [eyes, scales, leaves] = found else return none
+  Fillings { chosen: [eyes, scales, leaves] }
 }

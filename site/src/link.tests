@@ -2,9 +2,10 @@ test "every design comes back from its link" (
   habits: [Habit; 6],
   rounds: Rounds,
   palette: Palette,
+  fillings: Fillings,
   aims: List<(Weaver, Weaver)>,
 ) {
-  var design = Design { habits, rounds, palette }
+  var design = Design { habits, rounds, palette, fillings }
   for (thrower, catcher) in aims { design.route.aim(thrower, catcher) }
 
   expect decode(encode(design)) == design
@@ -74,4 +75,19 @@ test "a link is refused if its colors would be, or if they're damaged" {
     ("f3e7cd", "f3e7cd.f3e7cd"),
   )
   expect decode("{watchers}-{own_colors.replace(from, to)}") is none
+}
+
+test "each choice of fillings has a link, and the first ones add nothing to it" {
+  plainest = "{watchers}-{each("market", own_colors)}"
+  var design = decode(plainest) else panic("it was refused")
+  [eyes, scales, leaves] =
+    [each(0..4), each(0..4), each(0..4)].map(at => Filling.all[at]) else panic("there are three")
+  design.fillings.chosen = [eyes, scales, leaves]
+  ending = "-{eyes.name}.{scales.name}.{leaves.name}".replace("-iris.spots.veins", "")
+  expect encode(design) == plainest + ending and decode(plainest + ending) == design
+}
+
+test "a link with damaged fillings is refused" {
+  ending = each("", "veins.plain", "veins.plain.stars", "veins.x.plain.iris", "veins.plain.iris-x")
+  expect decode("{watchers}-market-{ending}") is none
 }

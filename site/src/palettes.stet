@@ -84,8 +84,11 @@ pub fn Palette.mixed(self, pot: Pot, entry: Color) -> Palette? {
     :ink => not contrast(entry, cotton).is_at_least(9)
     :ground => false
   }
+
   claim if result is some(made) {
-    every other: Pot { made.in_pot(other) == if other == pot { entry } else { @in_pot(other) } }
+    every other: Pot {
+      made.in_pot(other) == if other == pot { entry } else { @in_pot(other) }
+    }
   }
 
   var dyes = copy @dyes, ink = @ink, ground = @ground

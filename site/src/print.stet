@@ -1,7 +1,7 @@
 // How a space is printed. The page and the exported file both draw these marks, so they agree.
 import ./crackle { crackle }
 import ./dye { DyePlan, Vat }
-import ./fillings { filling }
+import ./fillings { Fillings }
 import ./inks { inks_on }
 import ./marks { Mark }
 import ./palettes { Palette }
@@ -42,7 +42,7 @@ pub fn Patch.id(self) -> (Int, Int) { (@space.top[0].throw.number, @space.west()
 // from the next's.
 pub fn Patch.origin(self) -> Int { @space.top[0].throw.curve.west }
 
-pub fn Patch.marks(self, palette: Palette) -> List<Mark> {
+pub fn Patch.marks(self, palette: Palette, fillings: Fillings) -> List<Mark> {
   space = @space.raised(@origin())
   inks = inks_on(palette, @vat)
   dyed: List<Mark> = [
@@ -50,6 +50,7 @@ pub fn Patch.marks(self, palette: Palette) -> List<Mark> {
     Mark { path: outline(space, slip), fill: palette.color(@vat) },
   ]
 
+  waxwork = fillings.in_shape(space.shape()).marks(space, inks)
   cracks = Mark { path: crackle(space), stroke: inks.fine, width: 0.45 }
-  (dyed + filling(space, inks) + [cracks]).filter(mark => not mark.path.is_empty())
+  (dyed + waxwork + [cracks]).filter(mark => not mark.path.is_empty())
 }

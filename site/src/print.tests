@@ -6,7 +6,8 @@ import ./repeat { one_repeat }
 import ./thread { throws, throws_a_repeat }
 
 fn printed(design: Design, first: Int) -> List<List<Mark>> {
-  patches(throws(design, first, 8), DyePlan(design)).map(patch => patch.marks(design.palette))
+  patches(throws(design, first, 8), DyePlan(design))
+    .map(patch => patch.marks(design.palette, design.fillings))
 }
 
 test "a later repeat is printed the same, to the last dot and crack" (design: Design, repeats: u8) {
@@ -22,7 +23,7 @@ test "no space is so thin that its marks go wrong" (design: Design) {
 test "a roomy space has an undercoat, slipped dye, a filling and crackle" {
   found = patches(throws(first_design, 0, 6), DyePlan(first_design))
   patch = found.max_by(it => it.space.width()) else panic("nothing was closed")
-  marks = patch.marks(first_design.palette)
+  marks = patch.marks(first_design.palette, Fillings {})
   expect marks[0].fill == first_design.palette.color((patch.vat + 3) % 6)
   expect marks[1].fill == first_design.palette.color(patch.vat)
   expect marks[1].path != marks[0].path
@@ -70,6 +71,7 @@ test "finished spaces with one thread between them are different colors" (design
 }
 
 test "the first cloth is printed in indigo, ochre and hot pink" {
-  dyes = one_repeat(first_design).map(patch => written(patch.marks(first_design.palette)[1].fill))
+  dyes = one_repeat(first_design)
+    .map(patch => written(patch.marks(first_design.palette, Fillings {})[1].fill))
   for dye in ["#222a80", "#e9a114", "#f2247f"] { expect dyes.has(dye) }
 }

@@ -33,7 +33,8 @@ task report_damaged_link {
 // Shows a change at once, as part of a step that `settle` will end.
 pub fn adjust(weaver: Weaver, habit: Habit) { @design.habit(weaver) = habit }
 
-// The same for a color. An entry that's refused takes back all of the step, since it may be the last.
+// The same for a color. An entry that's refused takes back all of the step, since it may be the
+// last.
 pub fn try_color(pot: Pot, entry: Color?) -> Bool {
   mixed = if entry is some(chosen) { @settled.palette.mixed(pot, chosen) } else { none }
   @design.palette = mixed else @settled.palette

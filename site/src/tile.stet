@@ -3,7 +3,6 @@ import markup
 import ./color { Color }
 import ./design { Design, Rounds }
 import ./marks { Mark }
-import ./palettes { Palette }
 import ./print { Patch }
 import ./repeat { Stamp, one_repeat, stamps, tile_thread }
 import ./stroll { repeat_length }
@@ -41,7 +40,7 @@ pub fn tile_svg(design: Design, layout: Layout) -> Text {
     <title>One Thread Across the Canyon</title>
     <defs>
     {ground_dots(design)}
-    <g id="spaces">{spaces(repeat, design.palette)}</g>
+    <g id="spaces">{spaces(repeat, design)}</g>
     <g id="strip">{stamps(design, repeat).map(copy_of_space)}<g id="thread">{paths(tile_thread(design))}</g></g>
     <pattern id="cloth" width="{width}" height="{height}" patternUnits="userSpaceOnUse">
     <rect x="-20" y="-20" width="{width + 40}" height="{height + 40}" fill="{design.palette.ground.hex()}"/>
@@ -74,11 +73,11 @@ fn path(mark: Mark) -> Html {
 
 fn paint(shade: Color?) -> Text { shade?.hex() else "none" }
 
-fn spaces(repeat: [Patch], palette: Palette) -> List<Html> {
+fn spaces(repeat: [Patch], design: Design) -> List<Html> {
   var groups = List<Html>()
   for at, patch in repeat {
     groups.push(
-      "\n<g transform=\"translate(0 {patch.origin()})\" id=\"space-{at}\">{paths(patch.marks(palette))}</g>"
+      "\n<g transform=\"translate(0 {patch.origin()})\" id=\"space-{at}\">{paths(patch.marks(design.palette, design.fillings))}</g>"
     )
   }
 

@@ -73,7 +73,7 @@ test "each strip has every mark of an uncut cloth's spaces, once, and in order" 
     vat = counted_vat(design, space.west(), space.fine_span(space.west()).0)
     patch = Patch { space, vat }
     if not shows_in_tile(patch, design.rounds * 240) { continue }
-    marks = patch.marks(design.palette)
+    marks = patch.marks(design.palette, design.fillings)
     for strip in strips(layout) {
       wanted = marks.map(mark => painted(mark, Place { ..strip, y: patch.origin() }))
       expect shown.count(path => path == wanted[0]) == 1
@@ -87,7 +87,11 @@ test "the file lays its spaces over each other just as an uncut cloth does" (des
   uncut = patches(throws(design, -72, 168), DyePlan(design))
   wanted = uncut
     .filter(patch => shows_in_tile(patch, design.rounds * 240))
-    .map(patch => painted(patch.marks(design.palette)[0], Place { x: 40, y: patch.origin() }))
+    .map(patch => painted(patch.marks(design.palette, design.fillings)[0], Place {
+      x: 40,
+      y: patch.origin(),
+    }))
+
   shown = read_picture(tile_svg(design, :strip)).paths
   expect shown.filter_map(path => wanted.find(path)) == List.filled_by(wanted.size, at => at)
 }

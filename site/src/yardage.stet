@@ -32,7 +32,9 @@ pub view Yardage(design: Design, layout: Layout, shows_joins: Bool) {
       </pattern>
       <g id="spaces">
         for at, patch in @repeat key at {
-          <g id="space-{at}"><Printed patch={patch} palette={design.palette}/></g>
+          <g id="space-{at}">
+            <Printed patch={patch} palette={design.palette} fillings={design.fillings}/>
+          </g>
         }
       </g>
       <g id="strip">
