@@ -13,6 +13,9 @@ MARGIN = 20
 # Two drawings of one cloth differ by up to 8 in 255 along a line of pixels, even far from a join.
 ANTIALIASING = 12
 
+COLORWAY = ("?cloth=ama.10.18-kofi.14.12.lob-bisi.16.8-tunde.10.16.lob-nia.12.20-sefu.16.4-2"
+            "-222a80.0b5d3b.3049b8.f2247f.222a80.f6cf6e.100f35.f3e7cd-veins.plain.iris")
+
 
 def uncut(svg, width, height):
     """What the tile's pattern holds, drawn on past its edges, where the pattern cuts it off."""
@@ -30,8 +33,8 @@ def uncut(svg, width, height):
 
 
 class Tile(BrowserTest):
-    def export(self, settings, layout):
-        self.open_site()
+    def export(self, settings, layout, query=""):
+        self.open_site(query)
         for label in "Back to the start", *settings, "Export", layout, "Download SVG":
             self.click(label)
         return wait_for("the file", lambda: next(self.folder.glob("*.svg"), None))
@@ -68,6 +71,17 @@ class Tile(BrowserTest):
 
     def test_carnival_mirrored(self):
         self.expect_tile(self.export(["Carnival"], "Mirrored"), 1440, 960)
+
+    def test_a_colorway_on_a_pale_ground_as_strips(self):
+        self.expect_colorway("Strips", 800)
+
+    def test_a_colorway_on_a_pale_ground_mirrored(self):
+        self.expect_colorway("Mirrored", 1440)
+
+    def expect_colorway(self, layout, width):
+        file = self.export([], layout, COLORWAY)
+        self.assertIn('fill="#f3e7cd"', file.read_text())
+        self.expect_tile(file, width, 480)
 
 
 unittest.main()

@@ -121,6 +121,7 @@ test "each kind of change goes into the address by itself, and so do its Undo an
     ("Weavers", "Nia lobs it high", "", "nia.12.20", "nia.12.20.lob"),
     ("Repeat", "3 rounds", "", "-2-", "-3-"),
     ("Dyes", "Indigo vat", "", "market", "vat"),
+    ("Fillings", "Plain for scales", "", "market", "market-iris.plain.veins"),
   )
   tab = open_at(0)
   tab.click(role(:tab, topic))

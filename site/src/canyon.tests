@@ -70,10 +70,11 @@ test "the drawing is long enough for the whole thread, at the most extreme setti
 }
 
 test "just the new spaces bloom, each through its own drop, as they'll be once they've settled" {
-  design = link.decode(busy) else panic("that's no design")
+  cloth = each(busy, "{busy}-spots.veins.plain")
+  design = link.decode(cloth) else panic("that's no design")
   before = patches(throws(design, 0, 9), DyePlan(design))
   fresh = patches(throws(design, 0, 10), DyePlan(design)).filter(patch => not before.has(patch))
-  tab = open_at(9, address: "/?cloth={busy}")
+  tab = open_at(9, address: "/?cloth={cloth}")
   tab.click("One throw")
   wait(1.7s)
   expect tab.count(css(".dyed .patch")) == before.size

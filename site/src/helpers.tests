@@ -3,7 +3,7 @@ import ./color { Color }
 import ./dye { DyePlan }
 import ./marks { Mark }
 import ./patterns { first_design }
-import ./print { patches }
+import ./print { Patch, patches }
 import ./thread as laying
 
 // With no slack, the thread closes nothing.
@@ -61,10 +61,14 @@ pub fn mark_selector(mark: Mark) -> Text {
   selector(mark.path, written(mark.fill), written(mark.stroke), mark.width)
 }
 
+pub fn watchers_patches() -> List<Patch> {
+  patches(laying.throws(first_design, 0, 72), DyePlan(first_design))
+}
+
 // The color of each mark in the last eye of Watchers. With an iris, those are its sliver, dye,
 // ripples, white, rays, pupil and crackle.
 pub fn lowest_eye(tab: BrowserTab) -> Text {
-  all = patches(laying.throws(first_design, 0, 72), DyePlan(first_design))
+  all = watchers_patches()
   eyes = all.filter(it => it.space.shape() == :eye)
   lowest = eyes.max_by(it => it.space.heart().1) else panic("there's no eye")
   marks = ".dyed > :nth-child({(all.find(lowest) else panic("it's lost")) + 1}) > path"

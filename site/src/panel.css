@@ -25,6 +25,7 @@ section p { margin: 0; color: var(--muted-foreground); font-size: 0.75rem }
 .route { margin: 0; color: var(--muted-foreground); font-size: 0.8rem; text-align: center }
 
 .setting { display: flex; flex-wrap: wrap; align-items: center; gap: 8px }
+section > .setting { padding-top: 6px }
 .setting h2 { flex: 1 }
 
 .dyes { display: flex; gap: 0; width: 42px; height: 28px; overflow: hidden; border-radius: 6px }

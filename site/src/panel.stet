@@ -1,6 +1,7 @@
 // The settings, beside the canyon.
 import widgets/tabs
 import ./design { Rounds }
+import ./fillings { Filling }
 import ./mixer { Mixer }
 import ./palettes { NamedPalette }
 import ./pattern_picker { Patterns }
@@ -14,6 +15,7 @@ const round_choices: List<Rounds> = [2, 3, 4]
 table Topic | title: Str {
   weavers   | "Weavers"
   dyes      | "Dyes"
+  fillings  | "Fillings"
   repeat    | "Repeat"
 }
 
@@ -36,6 +38,7 @@ pub view Panel() {
       match @topic {
         :weavers => <Weavers/>
         :dyes => <Dyes/>
+        :fillings => <Families/>
         :repeat => <Repeat/>
       }
     </tabs.Panel>
@@ -81,6 +84,29 @@ view Dyes() {
       }
     </div>
     <Mixer/>
+  </section>
+}
+
+view Families() {
+  <section>
+    for shape in Shape.all {
+      <div class="setting">
+        <h2>{shape.title}</h2>
+        <div class="segmented" role="group" aria-label={shape.title}>
+          for filling in Filling.all {
+            <button
+              class="small"
+              aria-label="{filling.title} for {shape.many}"
+              aria-pressed={studio.design.fillings.in_shape(shape) == filling}
+              on.click={studio.set_filling(shape, filling)}
+            >
+              {filling.title}
+            </button>
+          }
+        </div>
+      </div>
+    }
+    <p>"A space that's too narrow has a dotted line, unless its family is plain."</p>
   </section>
 }
 

@@ -98,7 +98,8 @@ test "at 1280 by 720, one click shows the whole of any topic, and the tally too"
   tab = open_at(0)
   tab.resize(1280, 720)
   for (topic, control) in [
-    ("Dyes", "Hibiscus"), ("Repeat", "4 rounds"), ("Weavers", "Sefu's slack"),
+    ("Dyes", "Hibiscus"), ("Fillings", "Plain for leaves"), ("Repeat", "4 rounds"),
+    ("Weavers", "Sefu's slack"),
   ] {
     tab.click(role(:tab, topic))
     (settings, tally) = (tab.bounding_box(role(:tabpanel)), tab.bounding_box(css(".tally")))

@@ -1,7 +1,7 @@
 // Designs to start from.
 import random
 import ./design { Design, Habit, Slack, Stroll, least_stroll, most_slack, most_stroll }
-import ./palettes { NamedPalette, Palette }
+import ./palettes { NamedPalette }
 import ./weavers { Weaver }
 
 fn hang(stroll: Stroll, slack: Slack) -> Habit { Habit { stroll, slack } }
@@ -53,9 +53,10 @@ pub const samples: List<Pattern> = [
   },
 ]
 
-pub fn surprise(seed: Int, palette: Palette) -> Design {
+// It keeps the colors and the fillings of the design before it.
+pub fn surprise(seed: Int, before: Design) -> Design {
   var rng = random.new(seed)
-  var design = Design { ..first_design, rounds: rng.between(2, 4), palette }
+  var design = Design { ..first_design, rounds: rng.between(2, 4), palette: before.palette, fillings: before.fillings }
   for weaver in Weaver.all {
     design.habit(weaver) = hang(rng.between(least_stroll, most_stroll), rng.between(5, most_slack))
     design.route.aim(weaver, weaver.partners()[rng.below(3)])

@@ -23,7 +23,7 @@ test "a repeat's spaces keep within its extent and its copies, at the most extre
 }
 
 test "a tile has every copy of a space that reaches it" (seed: u16) {
-  design = surprise(seed, first_design.palette)
+  design = surprise(seed, first_design)
   (length, drawn) = (design.rounds * 240, shifts(design))
   for patch in one_repeat(design) {
     (top, bottom) = patch.space.fine_span(patch.space.heart().0)

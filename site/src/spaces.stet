@@ -89,10 +89,10 @@ pub fn closed_spaces(throws: [Throw]) -> List<Space> {
   closed
 }
 
-pub table Shape | one: Str | many: Str {
-  eye           | "eye"    | "eyes"
-  scale         | "scale"  | "scales"
-  leaf          | "leaf"   | "leaves"
+pub table Shape | one: Str | many: Str | title: Str {
+  eye           | "eye"    | "eyes" | "Eyes"
+  scale         | "scale"  | "scales" | "Scales"
+  leaf          | "leaf"   | "leaves" | "Leaves"
 }
 
 pub fn Space.shape(self) -> Shape {

@@ -4,10 +4,12 @@ import extra/undo { History }
 import widgets/toasts
 import ./color { Color }
 import ./design { Design, Habit, Rounds }
+import ./fillings { Filling }
 import ./link
 import ./palettes { Palette, Pot }
 import ./patterns { first_design }
 import ./repeat { one_repeat }
+import ./spaces { Shape }
 import ./weavers { Route, Weaver }
 
 pub var design = linked_design() else first_design
@@ -103,7 +105,7 @@ action announce(news: Text) {
 }
 
 pub fn surprise() {
-  choose(patterns.surprise(Random.below(1_000_000_000), @design.palette))
+  choose(patterns.surprise(Random.below(1_000_000_000), @design))
 }
 
 pub fn set_rounds(rounds: Rounds) { choose(Design { ..@design, rounds }) }
@@ -111,3 +113,9 @@ pub fn set_rounds(rounds: Rounds) { choose(Design { ..@design, rounds }) }
 pub fn set_palette(palette: Palette) { choose(Design { ..@design, palette }) }
 
 pub fn turn_dyes() { set_palette(@design.palette.turned()) }
+
+pub fn set_filling(shape: Shape, filling: Filling) {
+  var changed = copy @design
+  changed.fillings.in_shape(shape) = filling
+  choose(changed)
+}

@@ -121,8 +121,8 @@ class BrowserTest(unittest.TestCase):
         has_loaded = "url => location.href == url && document.readyState == 'complete'"
         wait_for(url, lambda: self.call(has_loaded, url))
 
-    def open_site(self, pixel_ratio=1):
-        self.visit(f"http://127.0.0.1:{self.server.server_port}/", 1280, 720, pixel_ratio)
+    def open_site(self, query="", pixel_ratio=1):
+        self.visit(f"http://127.0.0.1:{self.server.server_port}/{query}", 1280, 720, pixel_ratio)
 
     def click(self, label):
         wait_for(label, lambda: self.call("""label => {
