@@ -48,6 +48,7 @@ pub view Yardage(design: Design, layout: Layout, shows_joins: Bool) {
         <rect width={width} height={height} fill="url(#ground)"/>
         for placing in layout.placings() { <use href="#strip" transform={placing}/> }
         if shows_joins {
+          <rect class="join edging" width={layout.width} height={length}/>
           <rect class="join" width={layout.width} height={length}/>
         }
       </pattern>

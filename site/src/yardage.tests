@@ -56,3 +56,9 @@ test "the preview's strip has the file's paths, in their places and their order"
   expect first + 2 == paths.size and tab.count(css("#spaces path")) > 20
   expect has_one(tab, "#strip > use + {paths[first..].join(" + ")}:last-child")
 }
+
+test "the joins have a dark edge, so that they show on any ground" {
+  (tab, _) = preview("Strips")
+  tab.click("Show the joins")
+  expect has_one(tab, "#cloth > .join.edging + .join:last-child")
+}
