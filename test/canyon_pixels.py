@@ -81,5 +81,40 @@ class Canyon(BrowserTest):
         for throw, (*_, color) in LAST_ROUND.items():
             self.assertGreater(self.share(color, along(throw, range(720))), 0.5, f"throw {throw}")
 
+    def test_the_keyboard_focus_is_a_ring_round_the_view_and_nothing_within_it(self):
+        unfocused = self.screen
+        self.send("Input.dispatchKeyEvent", type="keyDown", key="x")
+        self.call("() => document.querySelector('.weaving').focus({ preventScroll: true })")
+        wait_for("the view to rest", self.look)
+        width, height = self.call("""() => {
+          const { width, height } = document.querySelector(".gorge").getBoundingClientRect()
+          return [width, height].map(it => Math.round(it * devicePixelRatio))
+        }""")
+
+        for inset, color in (4, "#14132f"), (9, COTTON), (14, "#14132f"):
+            across = [[(x, y) for x in range(width)] for y in (inset, height - inset)]
+            down = [[(x, y) for y in range(height)] for x in (inset, width - inset)]
+            for side in across + down:
+                before, after = (mean(bytes(screen.color_at(*at)).hex() == color[1:] for at in side)
+                                 for screen in (unfocused, self.screen))
+                self.assertLess(before, 0.2)
+                self.assertGreater(after, 0.8)  # Its corners are round, and the thread crosses it.
+
+        for x in range(30, width - 30):
+            at = x, height // 3
+            self.assertLessEqual(difference(unfocused.color_at(*at), self.screen.color_at(*at)), 12)
+
+    def test_the_ring_covers_no_tag_in_a_narrow_window(self):
+        self.send("Emulation.setDeviceMetricsOverride",
+                  width=360, height=740, deviceScaleFactor=2, mobile=False)
+        self.call("() => document.querySelector('.weaving').focus()")
+        self.send("Input.dispatchKeyEvent", type="keyDown", key="ArrowLeft")
+        wait_for("the tags", lambda: self.call("() => document.querySelector('.tag') != null"))
+        wait_for("the view to rest", self.look)
+
+        # The ring runs down through Nia's tag.
+        self.assertGreater(self.share(COTTON, area(-144, 2865, -126, 2875)), 0.3)
+        self.assertEqual(self.share(COTTON, area(-144, 2833, -126, 2843)), 0)
+
 
 unittest.main()

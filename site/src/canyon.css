@@ -10,8 +10,18 @@
 .gorge:has(.dimmed) { background: color-mix(in srgb, #e4b27e 75%, black) }
 
 /* A finger that goes sideways follows the thread, and one that goes up or down scrolls. */
-.weaving { outline: none; touch-action: pan-y pinch-zoom; user-select: none }
-.weaving:focus-visible { box-shadow: inset 0 0 0 3px var(--background) }
+.weaving { z-index: 1; outline: none; touch-action: pan-y pinch-zoom; user-select: none }
+
+/* The drawing is far taller than the window, so its ring goes round the part that's in view. It's
+   pale between two dark lines, to show on the sand and in the depths alike. It lies under
+   the weavers' layer, so that it covers no name or tag. */
+.focus-ring { z-index: 0; grid-area: 1 / 1; margin: 1px; border-radius: 12px; pointer-events: none }
+
+.gorge:has(:focus-visible) + .focus-ring {
+  outline: 3px solid var(--foreground);
+  outline-offset: -5px;
+  box-shadow: inset 0 0 0 7px var(--background);
+}
 
 .notices { z-index: 1; display: grid; place-self: end center; justify-items: center; gap: 6px; margin: 10px; pointer-events: none }
 .notices button { border-radius: 1rem; background: var(--card); pointer-events: auto }

@@ -31,6 +31,7 @@ pub view Canyon() {
       <Weaving/>
     </div>
   </div>
+  <div class="focus-ring"></div>
   <div class="notices above" role="status">
     if studio.shapes.is_empty() {
       <p>"This thread closes nothing to dye, so try giving one weaver more slack than the rest."</p>
