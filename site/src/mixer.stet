@@ -84,6 +84,16 @@ view PotRow(number: Int, pot: Pot) {
     studio.settle()
   }
 
+  // The page's shortcuts leave these keys to a text field, which has no use for them between
+  // entries.
+  fn press(event: KeyEvent) {
+    if event.key == "Enter" { finish_typing() }
+    if @typed is none and (event.ctrl or event.meta) and event.key is "z" | "Z" {
+      event.prevent_default()
+      if event.shift { studio.redo() } else { studio.undo() }
+    }
+  }
+
   <div class="pot" role="group" aria-label="{title_of(pot)} color">
     <label for="hex-{number}">{title_of(pot)}</label>
     <input
@@ -105,7 +115,7 @@ view PotRow(number: Int, pot: Pot) {
       aria-invalid={@typed is not none and not @refusal.is_empty()}
       value={@typed else @hex}
       on.input={type_in(value)}
-      on.keydown.enter={finish_typing()}
+      on.keydown={press(event)}
       on.change={finish_typing()}
       on.blur={finish_typing()}
     />

@@ -91,6 +91,16 @@ test "a refused entry leaves what could be redone" {
   expect tab.value("Dye 2") == "#7fd6c2"
 }
 
+test "the keys undo and redo a finished entry, without leaving its field" {
+  tab = open_under("Dyes", 0)
+  enter(tab, "Dye 2", "0b5d3b")
+  enter(tab, "Dye 2", "7FD6C2")
+  tab.press("ctrl+z")
+  expect tab.value("Dye 2") == "#0b5d3b" and tab.address().contains("0b5d3b")
+  tab.press("ctrl+shift+z")
+  expect tab.value("Dye 2") == "#7fd6c2"
+}
+
 test "a new ink edges the thread and fills the pupils, and leaves the ground alone" {
   set_time_limit(120s)
   tab = open_under("Dyes", 72)
