@@ -56,7 +56,13 @@ pub const samples: List<Pattern> = [
 // It keeps the colors and the fillings of the design before it.
 pub fn surprise(seed: Int, before: Design) -> Design {
   var rng = random.new(seed)
-  var design = Design { ..first_design, rounds: rng.between(2, 4), palette: before.palette, fillings: before.fillings }
+  var design = Design {
+    ..first_design,
+    rounds: rng.between(2, 4),
+    palette: before.palette,
+    fillings: before.fillings,
+  }
+
   for weaver in Weaver.all {
     design.habit(weaver) = hang(rng.between(least_stroll, most_stroll), rng.between(5, most_slack))
     design.route.aim(weaver, weaver.partners()[rng.below(3)])

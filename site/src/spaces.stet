@@ -90,9 +90,9 @@ pub fn closed_spaces(throws: [Throw]) -> List<Space> {
 }
 
 pub table Shape | one: Str | many: Str | title: Str {
-  eye           | "eye"    | "eyes" | "Eyes"
-  scale         | "scale"  | "scales" | "Scales"
-  leaf          | "leaf"   | "leaves" | "Leaves"
+  eye           | "eye"    | "eyes"    | "Eyes"
+  scale         | "scale"  | "scales"  | "Scales"
+  leaf          | "leaf"   | "leaves"  | "Leaves"
 }
 
 pub fn Space.shape(self) -> Shape {
