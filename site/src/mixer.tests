@@ -181,3 +181,8 @@ test "on a phone, the cloth is in view beside each color, even with a keyboard's
 
   expect not tab.overflows_horizontally(css("html, aside"))
 }
+
+test "nothing that's pressed or typed at random among the dyes breaks the page" {
+  set_time_limit(120s)
+  open_under("Dyes", 8).run_random_steps(40)
+}
