@@ -62,6 +62,18 @@ const saved_links: List<Saved> = [
     },
     gorge: "2af972d9",
   },
+  Saved {
+    link: "ama.10.18-kofi.14.12.lob-bisi.16.8-tunde.10.16.lob-nia.12.20-sefu.16.4-3"
+      + "-222a80.0b5d3b.3049b8.f2247f.7fd6c2.f6cf6e.25101c.f3e7cd-veins.plain.iris",
+    cloth: Fingerprint {
+      thread: "e37a3592",
+      dyes: "cbc570aa",
+      fillings: "cc6690ab",
+      layering: "1f9f6fa1",
+      ground: "637704ae",
+    },
+    gorge: "68eb6f53",
+  },
 ]
 
 fn digest(text: Str) -> Text { codec.hex(sha256.sha256(text)[..4]) }
