@@ -1,7 +1,8 @@
 // Which dye goes where.
 //
-// There are six vats in a ring, and stepping down over any throw takes you to the next. So finished
-// spaces with one throw between them differ, and each keeps its color while a slider reshapes it.
+// The vats that are in use stand in a ring, and stepping down over any throw takes you to the next.
+// So finished spaces with one throw between them differ, and each keeps its color while a slider
+// reshapes it.
 import ./design { Design }
 import ./stroll { repeat_length }
 import ./thread {
@@ -13,33 +14,59 @@ part lemmas/dye
 
 pub type Vat = Int where 0 <= it < 6
 
+pub type RingSize = Int where 2 <= it <= 6
+
+// A repeat's throws may stop partway round the ring. Then the next repeat has the same shapes in
+// other colors, and a tile has to go on until they come round.
+pub fn repeats_a_tile(design: Design) -> Int {
+  spec ring = design.palette.in_use
+  claim 1 <= result <= 5 and result * throws_a_repeat(design) % ring == 0
+  claim every fewer in 1..result { fewer * throws_a_repeat(design) % ring != 0 }
+
+  match (design.palette.in_use, design.rounds) {
+    (5, _) => 5
+    (4, 3) => 2
+    else => 1
+  }
+}
+
+pub fn tile_length(design: Design) -> Int { repeats_a_tile(design) * repeat_length(design.rounds) }
+
 // One repeat's curves stand for those of the endless cloth, thrown yet or not.
-pub type DyePlan { curves: List<Curve>, pub readonly fine_length: Int }
-  claim @fine_length > 0 and @curves.size % 6 == 0
+pub type DyePlan { curves: List<Curve>, pub readonly fine_length: Int, ring: RingSize }
+  claim @fine_length > 0
 
 pub fn DyePlan.new(design: Design) -> DyePlan {
   claim result.fine_length == repeat_length(design.rounds) * fineness
-  claim result.curves.size == throws_a_repeat(design)
+  claim result.curves.size == throws_a_repeat(design) and result.ring == design.palette.in_use
   claim every at, curve in result.curves { curve == throw_at(design, at).curve }
 
   curves = throws(design, 0, throws_a_repeat(design)).map(throw => throw.curve)
-  DyePlan { curves, fine_length: repeat_length(design.rounds) * fineness }
+  DyePlan {
+    curves,
+    fine_length: repeat_length(design.rounds) * fineness,
+    ring: design.palette.in_use,
+  }
 }
 
-// Counts the copies of each curve that lie between the first repeat and the point.
+// Counts the copies of each curve that lie above the point, from the first repeat's on. Those
+// before it count backward.
 pub fn DyePlan.vat_at(self, x: Int, fine_depth: Int) -> Vat {
   depths = @depths_at(x)
-  depths.sum(depth => (fine_depth - depth).floor_div(@fine_length)).floor_mod(6)
+  later_copies = depths.sum(depth => (fine_depth - depth).floor_div(@fine_length))
+  (depths.size + later_copies).floor_mod(@ring)
 }
 
 fn DyePlan.depths_at(self, x: Int) -> List<Int> { @curves.map(curve => curve.fine_depth(x)) }
 
-// Every point has the same dye as the point one repeat below it.
-pub proof fn dyes_repeat(plan: DyePlan, x: Int, here: Int, below: Int) {
-  require below == here + plan.fine_length
+// Every point has the same dye as the point one tile below it.
+pub proof fn dyes_repeat(design: Design, x: Int, here: Int, below: Int) {
+  require below == here + tile_length(design) * fineness
+
+  spec plan = DyePlan(design)
   claim plan.vat_at(x, below) == plan.vat_at(x, here)
 
-  one_more_of_each(plan.depths_at(x), here, below, plan.fine_length)
+  more_of_each(plan.depths_at(x), here, below, plan.fine_length, repeats_a_tile(design))
 }
 
 // Whether a throw passes between two depths in a column.
@@ -65,7 +92,7 @@ pub proof fn dye_changes_at_the_thread(
 
   spec plan = DyePlan(design)
   spec step = if parts(design, number, x, upper, lower) { 1 } else { 0 }
-  claim plan.vat_at(x, lower) == (plan.vat_at(x, upper) + step) % 6
+  claim plan.vat_at(x, lower) == (plan.vat_at(x, upper) + step) % design.palette.in_use
 
   spec depths = plan.depths_at(x)
   spec turn = number.floor_mod(throws_a_repeat(design))
@@ -84,7 +111,7 @@ proof fn vat_moves_on(plan: DyePlan, x: Int, upper: Int, lower: Int, turn: Int, 
     copies_between(depth, upper, lower, plan.fine_length) == if at == turn { step } else { 0 }
   }
 
-  claim plan.vat_at(x, lower) == (plan.vat_at(x, upper) + step) % 6
+  claim plan.vat_at(x, lower) == (plan.vat_at(x, upper) + step) % plan.ring
 
   only_one_counts(plan.depths_at(x), upper, lower, plan.fine_length, turn, step)
 }

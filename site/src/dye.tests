@@ -6,7 +6,7 @@ test "stepping over a throw goes to the next vat" (design: Design, number: u8, x
   laid = throws(design, -48, 120)
   depth = laid[48 + number % 24].curve.fine_depth(x)
   crossed = laid.count(throw => throw.curve.fine_depth(x) == depth)
-  expect plan.vat_at(x, depth) == (plan.vat_at(x, depth - 1) + crossed) % 6
+  expect plan.vat_at(x, depth) == (plan.vat_at(x, depth - 1) + crossed) % design.palette.in_use
 }
 
 test "a finished space is in one vat from tip to tip" (design: Design) {
@@ -20,6 +20,8 @@ test "a finished space is in one vat from tip to tip" (design: Design) {
   }
 }
 
-test "neighboring vats differ in every palette" (palette: Palette, vat: Vat) {
-  expect palette.color(vat) != palette.color((vat + 1) % 6)
+test "neighboring vats differ in every palette" (palette: Palette) {
+  for vat in 0..palette.in_use {
+    expect palette.color(vat) != palette.color((vat + 1) % palette.in_use)
+  }
 }

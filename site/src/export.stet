@@ -3,7 +3,7 @@ import browser
 import icons { Icon }
 import extra/zoomable { Zoomable }
 import widgets/dialog { Dialog }
-import ./stroll { repeat_length }
+import ./dye { tile_length }
 import ./studio
 import ./tile { Layout, tile_svg }
 import ./yardage { Yardage }
@@ -11,7 +11,7 @@ import ./yardage { Yardage }
 var layout = Layout.strip
 
 pub view ExportDialog(on.close) {
-  live length = repeat_length(studio.design.rounds)
+  live length = tile_length(studio.design)
   var shows_joins = false
 
   fn download() {

@@ -1,7 +1,8 @@
 import test_tabs { BrowserTab, css, open_tab, role }
 import ./color { Color }
-import ./dye { DyePlan }
+import ./dye { DyePlan, RingSize }
 import ./marks { Mark }
+import ./palettes { NamedPalette, Palette }
 import ./patterns { first_design }
 import ./print { Patch, patches }
 import ./thread as laying
@@ -11,6 +12,12 @@ pub const taut = "/?cloth=ama.10.0-kofi.10.0-bisi.10.0-tunde.10.0-nia.10.0-sefu.
 
 pub const watchers_link =
   "/?cloth=ama.10.18-kofi.14.12.lob-bisi.16.8-tunde.10.16.lob-nia.12.20-sefu.16.4-2-market"
+
+// Its dyes all differ, so any number of them can be used.
+pub fn harmattan(in_use: RingSize) -> Palette {
+  all = NamedPalette.harmattan.palette()
+  Palette.of(all.dyes, in_use, all.ink, all.ground) else panic("it was refused")
+}
 
 pub fn thread(tab: BrowserTab) -> Text {
   tab.attribute(css(".thread path:last-child"), "d") else panic("there's no thread")

@@ -11,7 +11,7 @@ pub fn inks_on(palette: Palette, vat: Vat) -> Inks {
   claim contrast(result.fine, palette.color(vat)).is_at_least(3)
   claim contrast(result.accent, palette.color(vat)).is_at_least(2)
 
-  (dye, across) = (palette.color(vat), palette.color((vat + 3) % 6))
+  (dye, across) = (palette.color(vat), palette.color(vat + palette.in_use / 2))
   fine = if contrast(cotton, dye).exceeds(contrast(palette.ink, dye)) {
     cotton
   } else {

@@ -1,9 +1,11 @@
 // A design as text for an address, such as "ama.10.18-kofi.14.12.lob-…-2-market". The weavers are
 // in the order of their turns, and are followed by the rounds and the palette. A palette with no
-// name is written as its dyes, its ink and its ground, as in "222a80.7fd6c2.….100f35". Fillings
-// come last, as in "-veins.plain.iris", unless they're the ones that a design starts with.
+// name is written as its dyes, its ink and its ground, as in "222a80.7fd6c2.….100f35". If fewer
+// than six dyes are in use, their number goes before those, as in "3.222a80.…". Fillings come last,
+// as in "-veins.plain.iris", unless they're the ones that a design starts with.
 import ./color { Color }
 import ./design { Design, Habit, Rounds, Slack, Stroll }
+import ./dye { RingSize }
 import ./fillings { Filling, Fillings }
 import ./palettes { NamedPalette, Palette }
 import ./weavers { Weaver }
@@ -21,8 +23,9 @@ pub fn encode(design: Design) -> Text {
 
 fn encode_palette(palette: Palette) -> Text {
   if palette.named() is some(named) { return named.name }
+  in_use = if palette.in_use < 6 { "{palette.in_use}." } else { "" }
   dyes = palette.dyes.map(dye => dye.digits()).join(".")
-  "{dyes}.{palette.ink.digits()}.{palette.ground.digits()}"
+  "{in_use}{dyes}.{palette.ink.digits()}.{palette.ground.digits()}"
 }
 
 pub fn decode(text: Str) -> Design? {
@@ -63,9 +66,11 @@ fn decode_turn(text: Str) -> (Weaver, Habit)? {
 
 fn decode_palette(text: Str) -> Palette? {
   if NamedPalette.from_name(text) is some(named) { return named.palette() }
-  found = text.split('.').list().filter_map(word => Color.parse(word))
+  words = text.split('.').list()
+  in_use = if words.size > 8 { try RingSize.of(try words[0].to_int()) } else { 6 }
+  found = words.filter_map(word => Color.parse(word))
   [one, two, three, four, five, six, ink, ground] = found else return none
-  Palette.of([one, two, three, four, five, six], ink, ground)
+  Palette.of([one, two, three, four, five, six], in_use, ink, ground)
 }
 
 fn decode_fillings(text: Str) -> Fillings? {

@@ -77,6 +77,18 @@ test "a link is refused if its colors would be, or if they're damaged" {
   expect decode("{watchers}-{own_colors.replace(from, to)}") is none
 }
 
+test "fewer dyes are a number before the colors, and the unused ones may match" {
+  text = "{watchers}-3.222a80.0b5d3b.3049b8.3049b8.222a80.222a80.100f35.f3e7cd"
+  design = decode(text) else panic("it was refused")
+  expect design.palette.in_use == 3 and design.palette.dyes[5].hex() == "#222a80"
+}
+
+test "a link is refused if its number of dyes would be, or is spelled another way" {
+  expect decode("{watchers}-4.{own_colors}") is not none
+  expect decode("{watchers}-{each("5", "6", "1", "7", "04", "+4", "", "4.4")}.{own_colors}") is none
+  expect decode("{watchers}-4.market") is none
+}
+
 test "each choice of fillings has a link, and the first ones add nothing to it" {
   plainest = "{watchers}-{each("market", own_colors)}"
   var design = decode(plainest) else panic("it was refused")

@@ -1,21 +1,23 @@
 // The eight colors of a cloth, and the rules for changing them.
 import ./color { Color, contrast, rgb }
-import ./dye { Vat }
+import ./dye { RingSize, Vat }
 
 // Where the wax kept every dye out.
 pub const cotton = rgb(0xfbf0d9)
 
 pub const least_ink_contrast = 9
 
-// The ink is the first and darkest printing, which seeps into the wax's cracks. The ground shows in
-// the export, where the canyon did.
+// The first `in_use` dyes make the ring, and the rest are only kept. The ink is the first and
+// darkest printing, which seeps into the wax's cracks. The ground shows in the export, where the
+// canyon did.
 pub type Palette {
   pub readonly dyes: [Color; 6],
+  pub readonly in_use: RingSize,
   pub readonly ink: Color,
   pub readonly ground: Color,
 }
   // Dyes that are next to each other in the ring differ.
-  claim every vat in 0..6 { @dyes[vat] != @dyes[(vat + 1) % 6] }
+  claim every vat in 0..@in_use { @dyes[vat] != @dyes[(vat + 1) % @in_use] }
   claim contrast(@ink, cotton).is_at_least(9)
 
 pub table NamedPalette | title: Str   | ink: u32 {
@@ -34,10 +36,12 @@ table dyes_of(named: NamedPalette) -> [u32; 6] {
 }
 
 pub fn NamedPalette.palette(self) -> Palette {
+  claim result.in_use == 6
+
   var dyes = [cotton; 6]
   for vat in 0..6 { dyes[vat] = rgb(dyes_of(self)[vat]) }
 
-  Palette { dyes, ink: rgb(@ink), ground: rgb(@ink) }
+  Palette { dyes, in_use: 6, ink: rgb(@ink), ground: rgb(@ink) }
 }
 
 pub fn Palette.named(self) -> NamedPalette? {
@@ -46,22 +50,42 @@ pub fn Palette.named(self) -> NamedPalette? {
   NamedPalette.all.first_where(named => named.palette() == self)
 }
 
-pub fn Palette.color(self, vat: Vat) -> Color { @dyes[vat] }
+// The dye that's this many places round the ring from the first, so never one that's unused.
+pub fn Palette.color(self, places: Size) -> Color { @dyes[places % @in_use] }
+
+pub fn Palette.ground_dots(self) -> Color {
+  claim result == if @in_use == 2 { @dyes[0] } else { @dyes[2] }
+
+  @color(2)
+}
+
+// The first two dyes that would match, and be neighbors, in a ring of this size.
+pub fn matching_neighbors(dyes: [Color; 6], in_use: RingSize) -> (Vat, Vat)? {
+  claim (result is none) == every vat in 0..in_use { dyes[vat] != dyes[(vat + 1) % in_use] }
+  claim if result is some((vat, next)) {
+    vat < in_use and next == (vat + 1) % in_use and dyes[vat] == dyes[next]
+  }
+
+  for vat in 0..in_use {
+    next = (vat + 1) % in_use
+    if dyes[vat] == dyes[next] { return (vat, next) }
+  }
+
+  none
+}
 
 // This is the only way in for colors that someone has chosen.
-pub fn Palette.of(dyes: [Color; 6], ink: Color, ground: Color) -> Palette? {
-  spec neighbors_differ = every vat in 0..6 { dyes[vat] != dyes[(vat + 5) % 6] }
+pub fn Palette.of(dyes: [Color; 6], in_use: RingSize, ink: Color, ground: Color) -> Palette? {
+  spec neighbors_differ = dyes[0] != dyes[in_use - 1]
+    and every vat in 1..in_use { dyes[vat] != dyes[vat - 1] }
   claim (result is not none) == (neighbors_differ and contrast(ink, cotton).is_at_least(9))
   claim if result is some(made) {
-    made.dyes == dyes and made.ink == ink and made.ground == ground
+    made.dyes == dyes and made.in_use == in_use and made.ink == ink and made.ground == ground
   }
 
-  for vat in 0..6 {
-    if dyes[vat] == dyes[(vat + 1) % 6] { return none }
-  }
-
+  if matching_neighbors(dyes, in_use) is not none { return none }
   if not contrast(ink, cotton).is_at_least(least_ink_contrast) { return none }
-  Palette { dyes, ink, ground }
+  Palette { dyes, in_use, ink, ground }
 }
 
 // One of the eight places for a color.
@@ -80,11 +104,13 @@ pub fn Palette.in_pot(self, pot: Pot) -> Color {
 // The palette with one color changed, unless that's refused.
 pub fn Palette.mixed(self, pot: Pot, entry: Color) -> Palette? {
   claim (result is none) == match pot {
-    :dye(vat) => entry == @dyes[(vat + 5) % 6] or entry == @dyes[(vat + 1) % 6]
+    :dye(vat) => vat < @in_use
+      and (entry == @dyes[(vat + @in_use - 1) % @in_use] or entry == @dyes[(vat + 1) % @in_use])
     :ink => not contrast(entry, cotton).is_at_least(9)
     :ground => false
   }
 
+  claim if result is some(made) { made.in_use == @in_use }
   claim if result is some(made) {
     every other: Pot {
       made.in_pot(other) == if other == pot { entry } else { @in_pot(other) }
@@ -98,13 +124,16 @@ pub fn Palette.mixed(self, pot: Pot, entry: Color) -> Palette? {
     :ground => ground = entry
   }
 
-  Palette.of(dyes, ink, ground)
+  Palette.of(dyes, @in_use, ink, ground)
 }
 
 pub fn Palette.turned(self) -> Palette {
-  claim every vat in 0..6 { result.dyes[(vat + 1) % 6] == @dyes[vat] }
-  claim result.ink == @ink and result.ground == @ground
+  claim every vat in 0..@in_use { result.dyes[(vat + 1) % @in_use] == @dyes[vat] }
+  claim every vat in @in_use..6 { result.dyes[vat] == @dyes[vat] }
+  claim result.in_use == @in_use and result.ink == @ink and result.ground == @ground
 
-  [one, two, three, four, five, six] = @dyes
-  Palette { ..self, dyes: [six, one, two, three, four, five] }
+  var dyes = copy @dyes
+  for vat in 0..@in_use { dyes[(vat + 1) % @in_use] = @dyes[vat] }
+
+  Palette { ..self, dyes }
 }

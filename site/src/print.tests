@@ -1,17 +1,17 @@
 import ./design { Design }
 import ./helpers { written }
 import ./patterns { first_design }
-import ./plain_dye { counted_vat }
-import ./repeat { one_repeat }
-import ./thread { throws, throws_a_repeat }
+import ./plain_dye { counted_vat, rounds_a_tile }
+import ./repeat { one_repeat, one_tile }
+import ./thread { throws }
 
 fn printed(design: Design, first: Int) -> List<List<Mark>> {
   patches(throws(design, first, 8), DyePlan(design))
     .map(patch => patch.marks(design.palette, design.fillings))
 }
 
-test "a later repeat is printed the same, to the last dot and crack" (design: Design, repeats: u8) {
-  expect printed(design, repeats * throws_a_repeat(design)) == printed(design, 0)
+test "a later tile is printed the same, to the last dot and crack" (design: Design, tiles: u8) {
+  expect printed(design, tiles * rounds_a_tile(design) * 6) == printed(design, 0)
 }
 
 test "no space is so thin that its marks go wrong" (design: Design) {
@@ -36,7 +36,7 @@ test "each patch has an id of its own" (design: Design) {
 }
 
 test "a finished space has the vat that counting the throws above it gives" (design: Design) {
-  for patch in one_repeat(design) {
+  for patch in one_tile(design) {
     for tip in [patch.space.west(), patch.space.east()] {
       (top, bottom) = patch.space.fine_span(tip)
       expect patch.vat == counted_vat(design, tip, top)
@@ -57,7 +57,7 @@ test "an unfinished space already has the vat that its middle will keep" (
 }
 
 test "finished spaces with one thread between them are different colors" (design: Design) {
-  (found, laid) = (one_repeat(design), throws(design, -48, 132))
+  (found, laid) = (one_tile(design), throws(design, -48, 228))
   for upper in found {
     x = (upper.space.west() + upper.space.east()) / 2
     border = upper.space.fine_span(x).1

@@ -1,11 +1,11 @@
 // The exported file.
 import markup
 import ./color { Color }
-import ./design { Design, Rounds }
+import ./design { Design }
+import ./dye { tile_length }
 import ./marks { Mark }
 import ./print { Patch }
-import ./repeat { Stamp, one_repeat, stamps, tile_thread }
-import ./stroll { repeat_length }
+import ./repeat { Stamp, one_tile, stamps, tile_thread }
 import ./thread { canyon_width }
 
 // The plain cloth at each side of a strip.
@@ -20,7 +20,7 @@ pub table Layout | title: Str | width: Int {
 pub const ground_spacing = 20
 
 claim every layout: Layout { layout.width % ground_spacing == 0 }
-claim every rounds: Rounds { repeat_length(rounds) % ground_spacing == 0 }
+claim every design: Design { tile_length(design) % ground_spacing == 0 }
 
 // A transform for each strip in a tile.
 pub fn Layout.placings(self) -> List<Text> {
@@ -33,15 +33,15 @@ pub fn Layout.placings(self) -> List<Text> {
 // The file is a picture of exactly one tile, with a pixel to each unit. The tile is also a
 // <pattern>, which runs on past the frame, so that no edge is left bare if the picture is scaled.
 pub fn tile_svg(design: Design, layout: Layout) -> Text {
-  (width, height) = (layout.width, repeat_length(design.rounds))
-  repeat = one_repeat(design)
+  (width, height) = (layout.width, tile_length(design))
+  patches = one_tile(design)
   file: Html = """
     <svg xmlns="http://www.w3.org/2000/svg" width="{width}" height="{height}" viewBox="0 0 {width} {height}" stroke-linecap="round" stroke-linejoin="round">
     <title>One Thread Across the Canyon</title>
     <defs>
     {ground_dots(design)}
-    <g id="spaces">{spaces(repeat, design)}</g>
-    <g id="strip">{stamps(design, repeat).map(copy_of_space)}<g id="thread">{paths(tile_thread(design))}</g></g>
+    <g id="spaces">{spaces(patches, design)}</g>
+    <g id="strip">{stamps(design, patches).map(copy_of_space)}<g id="thread">{paths(tile_thread(design))}</g></g>
     <pattern id="cloth" width="{width}" height="{height}" patternUnits="userSpaceOnUse">
     <rect x="-20" y="-20" width="{width + 40}" height="{height + 40}" fill="{design.palette.ground.hex()}"/>
     <rect width="{width}" height="{height}" fill="url(#ground)"/>
@@ -58,7 +58,7 @@ pub fn tile_svg(design: Design, layout: Layout) -> Text {
 fn ground_dots(design: Design) -> Html {
   """
     <pattern id="ground" width="{ground_spacing}" height="{ground_spacing}" patternUnits="userSpaceOnUse">
-    <g fill="{design.palette.color(2).hex()}"><circle cx="5" cy="5" r="2"/><circle cx="15" cy="15" r="2"/></g>
+    <g fill="{design.palette.ground_dots().hex()}"><circle cx="5" cy="5" r="2"/><circle cx="15" cy="15" r="2"/></g>
     </pattern>
     """
 }
@@ -73,9 +73,9 @@ fn path(mark: Mark) -> Html {
 
 fn paint(shade: Color?) -> Text { shade?.hex() else "none" }
 
-fn spaces(repeat: [Patch], design: Design) -> List<Html> {
+fn spaces(patches: [Patch], design: Design) -> List<Html> {
   var groups = List<Html>()
-  for at, patch in repeat {
+  for at, patch in patches {
     groups.push(
       "\n<g transform=\"translate(0 {patch.origin()})\" id=\"space-{at}\">{paths(patch.marks(design.palette, design.fillings))}</g>"
     )

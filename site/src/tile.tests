@@ -1,9 +1,9 @@
 import ./dye { DyePlan }
-import ./helpers { written }
+import ./helpers { harmattan, written }
 import ./link
 import ./paths { thread_path }
 import ./patterns { first_design }
-import ./plain_dye { counted_vat }
+import ./plain_dye { counted_vat, rounds_a_tile }
 import ./print { Patch, patches }
 import ./spaces { closed_spaces }
 import ./svg_reader { Painted, Place, number, read_picture }
@@ -13,11 +13,19 @@ fn between(text: Str, start: Str, end: Str) -> Text {
   (text.cut_text(start).1 else panic("there's no {start}")).cut_text(end).0
 }
 
-test "a tile is one repeat long" {
+test "with six dyes, a tile is one repeat long" {
   expect between(tile_svg(Design { ..first_design, rounds: 2 }, :strip), `viewBox="`, `"`)
     == "0 0 800 480"
   expect between(tile_svg(Design { ..first_design, rounds: 3 }, :mirrored), `viewBox="`, `"`)
     == "0 0 1440 720"
+}
+
+test "with fewer, it goes on until the colors come round" {
+  (in_use, heights) =
+    each((2, [480, 720, 960]), (3, [480, 720, 960]), (4, [480, 1440, 960]), (5, [2400, 3600, 4800]))
+  rounds = each(2, 3, 4)
+  file = tile_svg(Design { ..first_design, rounds, palette: harmattan(in_use) }, :strip)
+  expect between(file, `viewBox="`, `"`) == "0 0 800 {heights[rounds - 2]}"
 }
 
 test "the pattern is the size of the frame, and its strips fill it" {
@@ -34,9 +42,10 @@ test "the pattern is the size of the frame, and its strips fill it" {
 test "the file's thread is one stroke, with both ends outside the tile" (design: Design) {
   stroke = between(tile_svg(design, :strip), `id="thread"><path d="`, `"`)
   expect stroke.starts_with("M") and stroke.bytes.count(it => it == 'M') == 1
-  expect stroke.contains(thread_path(throws(design, 0, design.rounds * 6))[1..])
+  expect stroke.contains(thread_path(throws(design, 0, rounds_a_tile(design) * 6))[1..])
   expect (between(stroke, " ", "Q").to_float() else panic("no start")) < 0.0
-  expect (stroke.cut_last(' ').1?.to_float() else panic("no end")) > F64(design.rounds * 240)
+  expect (stroke.cut_last(' ').1?.to_float() else panic("no end"))
+    > F64(rounds_a_tile(design) * 240)
 }
 
 table strips(layout: Layout) -> List<Place> {
@@ -69,10 +78,10 @@ test "each strip has every mark of an uncut cloth's spaces, once, and in order" 
   layout: Layout,
 ) {
   shown = read_picture(tile_svg(design, layout)).paths
-  for space in closed_spaces(throws(design, -72, 168)) {
+  for space in closed_spaces(throws(design, -72, rounds_a_tile(design) * 6 + 156)) {
     vat = counted_vat(design, space.west(), space.fine_span(space.west()).0)
     patch = Patch { space, vat }
-    if not shows_in_tile(patch, design.rounds * 240) { continue }
+    if not shows_in_tile(patch, rounds_a_tile(design) * 240) { continue }
     marks = patch.marks(design.palette, design.fillings)
     for strip in strips(layout) {
       wanted = marks.map(mark => painted(mark, Place { ..strip, y: patch.origin() }))
@@ -84,9 +93,9 @@ test "each strip has every mark of an uncut cloth's spaces, once, and in order" 
 }
 
 test "the file lays its spaces over each other just as an uncut cloth does" (design: Design) {
-  uncut = patches(throws(design, -72, 168), DyePlan(design))
+  uncut = patches(throws(design, -72, rounds_a_tile(design) * 6 + 156), DyePlan(design))
   wanted = uncut
-    .filter(patch => shows_in_tile(patch, design.rounds * 240))
+    .filter(patch => shows_in_tile(patch, rounds_a_tile(design) * 240))
     .map(patch => painted(patch.marks(design.palette, design.fillings)[0], Place {
       x: 40,
       y: patch.origin(),
@@ -105,7 +114,7 @@ test "in each strip, the thread is painted last, as cotton on a dark edge" (
   for strip in strips(layout) {
     layers = shown.filter(path => path.place.x == strip.x)
     (edge, core) = (layers[layers.size - 2], layers[layers.size - 1])
-    expect core.path.contains(thread_path(throws(design, 0, design.rounds * 6))[1..])
+    expect core.path.contains(thread_path(throws(design, 0, rounds_a_tile(design) * 6))[1..])
     expect (core.place, core.fill, core.stroke) == (strip, "none", "#fbf0d9")
     expect edge == Painted { ..core, stroke: design.palette.ink.hex(), width: edge.width }
     expect edge.width > core.width >= 1.0
@@ -178,6 +187,11 @@ test "both edges of the tile have the thread and the dyes of an uncut cloth" (
   expect_no_seam(design, layout)
 }
 
+test "they do with each number of dyes, and each length of repeat" {
+  design = Design { ..first_design, rounds: each(2, 3, 4), palette: harmattan(each(2, 3, 4, 5)) }
+  expect_no_seam(design, :strip)
+}
+
 test "they do where the seam passes just inside the tip of a space" {
   turns = "ama.10.0-kofi.10.0-nia.18.14-sefu.14.0-bisi.10.0-tunde.10.0"
   expect_no_seam(link.decode("{turns}-4-vat") else panic("that's no design"), :mirrored)
@@ -195,7 +209,7 @@ fn expect_no_seam(design: Design, layout: Layout) {
       it => it.west() <= x <= it.east() and it.fine_span(x).0 < 0 < it.fine_span(x).1
     )
     dye = design.palette.color(counted_vat(design, x, 0))
-    for edge in [0, design.rounds * 240] {
+    for edge in [0, rounds_a_tile(design) * 240] {
       for depth in depths {
         expect depths_at(stroke, F64(x)).any(it => (it - F64(edge) - depth).abs() < 0.1)
       }

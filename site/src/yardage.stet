@@ -1,16 +1,16 @@
 // Tiles laid edge to edge, as the exported file lays them.
 import ./cloth { Marks, Printed }
 import ./design { Design }
-import ./repeat { one_repeat, stamps, tile_thread }
-import ./stroll { repeat_length }
+import ./dye { tile_length }
+import ./repeat { one_tile, stamps, tile_thread }
 import ./tile { Layout, ground_spacing }
 
 const width = 2880
 const height = 1560
 
 pub view Yardage(design: Design, layout: Layout, shows_joins: Bool) {
-  live repeat = one_repeat(design)
-  length = repeat_length(design.rounds)
+  live patches = one_tile(design)
+  length = tile_length(design)
 
   <svg
     class="yardage"
@@ -27,18 +27,18 @@ pub view Yardage(design: Design, layout: Layout, shows_joins: Bool) {
         patternUnits="userSpaceOnUse"
       >
         for at in [5, 15] {
-          <circle cx={at} cy={at} r="2" fill="{design.palette.color(2).css()}"/>
+          <circle cx={at} cy={at} r="2" fill="{design.palette.ground_dots().css()}"/>
         }
       </pattern>
       <g id="spaces">
-        for at, patch in @repeat key at {
+        for at, patch in @patches key at {
           <g id="space-{at}">
             <Printed patch={patch} palette={design.palette} fillings={design.fillings}/>
           </g>
         }
       </g>
       <g id="strip">
-        for at, stamp in stamps(design, @repeat) key at {
+        for at, stamp in stamps(design, @patches) key at {
           <use href="#space-{stamp.patch}" y={stamp.shift}/>
         }
         <Marks marks={tile_thread(design)}/>

@@ -1,14 +1,14 @@
 // The steps behind dye.stet's claims.
 part of dye
 
-proof fn one_more_of_each(depths: [Int], here: Int, below: Int, length: Int) {
-  require length > 0, below == here + length
+proof fn more_of_each(depths: [Int], here: Int, below: Int, length: Int, repeats: Int) {
+  require length > 0, below == here + repeats * length
   claim depths.sum(depth => (below - depth).floor_div(length))
-    == depths.sum(depth => (here - depth).floor_div(length)) + depths.size
+    == depths.sum(depth => (here - depth).floor_div(length)) + repeats * depths.size
 
   first = depths.first() else return
-  prove (below - first).floor_div(length) == (here - first).floor_div(length) + 1
-  one_more_of_each(depths[1..], here, below, length)
+  prove (below - first).floor_div(length) == (here - first).floor_div(length) + repeats
+  more_of_each(depths[1..], here, below, length, repeats)
 }
 
 // How many copies of a curve pass between two depths, if they're `length` apart.
