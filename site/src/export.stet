@@ -5,8 +5,8 @@ import extra/zoomable { Zoomable }
 import widgets/dialog { Dialog }
 import ./dye { tile_length }
 import ./studio
-import ./tile { Layout, tile_svg }
-import ./yardage { Yardage }
+import ./tile { Layout, tile_svg, why_tile_is_long }
+import ./yardage { Yardage, sheet_scale }
 
 var layout = Layout.strip
 
@@ -23,8 +23,9 @@ pub view ExportDialog(on.close) {
     <h2>"Your cloth, by the yard"</h2>
     <p class="muted">
       "The file is one tile of {@layout.width} × {@length}, which joins up on every side."
+      if why_tile_is_long(studio.design) is some(why) { " {why}" }
     </p>
-    <Zoomable label="The tiled cloth">
+    <Zoomable label="The tiled cloth" most={8.0 * F64(sheet_scale(studio.design))}>
       <Yardage design={studio.design} layout={@layout} shows_joins={@shows_joins}/>
     </Zoomable>
     <div class="row">

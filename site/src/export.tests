@@ -1,5 +1,7 @@
-import test_tabs { css }
-import ./helpers { click_under, export, on_page, open_at }
+import test_tabs { css, role }
+import ./design { Design }
+import ./helpers { click_under, export, harmattan, link_to, on_page, open_at }
+import ./patterns { first_design }
 import ./svg_reader { Area, read_picture }
 
 with test_tabs
@@ -49,4 +51,18 @@ test "Watchers as strips is a picture of 800 by 480, and of 800 by 720 with 3 ro
   expect export(tab).cut('>').0.contains(` width="800" height="480"`)
   click_under(tab, "Repeat", "3 rounds")
   expect export(tab).cut('>').0.contains(` width="800" height="720"`)
+}
+
+test "a tile of several repeats is the size that the dialog says, and the page says why" {
+  set_time_limit(120s)
+  (dyes, rounds, repeats, height) = each((5, 2, 5, 2400), (4, 3, 2, 1440), (4, 2, 1, 480))
+  why = "With {dyes} dyes, the colors take {repeats} repeats to come round"
+  tab = open_at(0, address: link_to(Design { ..first_design, rounds, palette: harmattan(dyes) }))
+  tab.click(role(:tab, "Repeat"))
+  expect tab.has_text(role(:tabpanel), why) == (repeats > 1)
+  tab.click("Export")
+  expect tab.has_text(css("dialog"), "one tile of 800 × {height},")
+  expect tab.has_text(css("dialog"), why) == (repeats > 1)
+  tab.click("Download SVG")
+  expect read_picture(tab.downloads()[0].text()).frame == Area { right: 800, bottom: height }
 }

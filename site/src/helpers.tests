@@ -1,6 +1,8 @@
 import test_tabs { BrowserTab, css, open_tab, role }
 import ./color { Color }
+import ./design { Design }
 import ./dye { DyePlan, RingSize }
+import ./link
 import ./marks { Mark }
 import ./palettes { NamedPalette, Palette }
 import ./patterns { first_design }
@@ -18,6 +20,8 @@ pub fn harmattan(in_use: RingSize) -> Palette {
   all = NamedPalette.harmattan.palette()
   Palette.of(all.dyes, in_use, all.ink, all.ground) else panic("it was refused")
 }
+
+pub fn link_to(design: Design) -> Text { "/?cloth={link.encode(design)}" }
 
 pub fn thread(tab: BrowserTab) -> Text {
   tab.attribute(css(".thread path:last-child"), "d") else panic("there's no thread")

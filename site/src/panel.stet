@@ -7,6 +7,7 @@ import ./palettes { NamedPalette }
 import ./pattern_picker { Patterns }
 import ./spaces { Shape }
 import ./studio
+import ./tile { why_tile_is_long }
 import ./weaver_card { WeaverCard }
 import ./weavers { Weaver }
 
@@ -127,6 +128,7 @@ view Repeat() {
       </div>
     </div>
     <p>"In a round, the shuttle passes through all six pairs of hands."</p>
+    if why_tile_is_long(studio.design) is some(why) { <p>{why}</p> }
   </section>
 }
 

@@ -2,7 +2,7 @@
 import markup
 import ./color { Color }
 import ./design { Design }
-import ./dye { tile_length }
+import ./dye { repeats_a_tile, tile_length }
 import ./marks { Mark }
 import ./print { Patch }
 import ./repeat { Stamp, one_tile, stamps, tile_thread }
@@ -28,6 +28,12 @@ pub fn Layout.placings(self) -> List<Text> {
     :strip => ["translate({selvedge})"]
     :mirrored => ["translate(0)", "translate({@width}) scale(-1 1)"]
   }
+}
+
+pub fn why_tile_is_long(design: Design) -> Text? {
+  (dyes, repeats) = (design.palette.in_use, repeats_a_tile(design))
+  if repeats == 1 { return none }
+  "With {dyes} dyes, the colors take {repeats} repeats to come round, so a tile is that long."
 }
 
 // The file is a picture of exactly one tile, with a pixel to each unit. The tile is also a

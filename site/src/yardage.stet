@@ -5,17 +5,23 @@ import ./dye { tile_length }
 import ./repeat { one_tile, stamps, tile_thread }
 import ./tile { Layout, ground_spacing }
 
-const width = 2880
-const height = 1560
+const least_width = 2880
+const least_height = 1560
+
+// The sheet is this many times its least size, so that it shows where even a long tile ends.
+pub fn sheet_scale(design: Design) -> Int { tile_length(design) / least_height + 1 }
 
 pub view Yardage(design: Design, layout: Layout, shows_joins: Bool) {
   live patches = one_tile(design)
   length = tile_length(design)
+  scale = sheet_scale(design)
+  (width, height) = (scale * least_width, scale * least_height)
 
   <svg
     class="yardage"
     viewBox="0 0 {width} {height}"
     width={width}
+    style.--scale="{scale}"
     role="img"
     aria-label="The cloth"
   >

@@ -5,10 +5,12 @@ import ./svg_reader { Picture, read_picture }
 
 with test_tabs
 
+const hibiscus = "086559.f2247f.222a80.ffb3c7.8c0f4d.e9b21c.0a1c2b.0a1c2b"
+
 // Leaves the preview open, and also returns what the file shows.
-fn preview(layout: Str) -> (BrowserTab, Picture) {
+fn preview(layout: Str, ending: Str = "3-hibiscus") -> (BrowserTab, Picture) {
   turns = "ama.12.18-kofi.10.9.lob-bisi.10.0-tunde.14.2-nia.10.0-sefu.10.0"
-  tab = open_at(0, address: "/?cloth={turns}-3-hibiscus")
+  tab = open_at(0, address: "/?cloth={turns}-{ending}")
   tab.click("Export")
   tab.click(layout)
   tab.click("Download SVG")
@@ -17,11 +19,19 @@ fn preview(layout: Str) -> (BrowserTab, Picture) {
 
 fn has_one(tab: BrowserTab, part: Str) -> Bool { tab.count(css(".yardage {part}")) == 1 }
 
-test "the preview is filled with the file's tile, on the file's ground" {
+test "the preview is filled with the file's tile, on the file's ground, and shows where it ends" {
+  set_time_limit(120s)
   (layout, placings) =
     each(("Strips", "translate(40)"), ("Mirrored", "translate(0),translate(1440) scale(-1 1)"))
-  (tab, file) = preview(layout)
-  (sheet, units) = ("rect[width='2880'][height='1560']", "[patternUnits=userSpaceOnUse]")
+  (ending, width, height) = each(
+    ("3-hibiscus", 2880, 1560),
+    ("3-2.{hibiscus}", 2880, 1560),
+    ("4-5.{hibiscus}", 11520, 6240),
+  )
+  (tab, file) = preview(layout, ending: ending)
+  expect tab.attribute(css(".yardage"), "viewBox") == "0 0 {width} {height}"
+  expect file.frame.bottom < height
+  (sheet, units) = ("rect[width='{width}'][height='{height}']", "[patternUnits=userSpaceOnUse]")
   expect has_one(tab, "> {sheet}[fill='url(#cloth)']:last-child")
 
   tile = "#cloth[width='{file.frame.right}'][height='{file.frame.bottom}']{units}"
@@ -39,7 +49,7 @@ test "the preview is filled with the file's tile, on the file's ground" {
 
 test "the preview's strip has the file's paths, in their places and their order" {
   set_time_limit(120s)
-  (tab, file) = preview("Strips")
+  (tab, file) = preview("Strips", ending: each("3-hibiscus", "3-4.{hibiscus}"))
   paths = file.paths.map(it => selector(it.path, it.fill, it.stroke, it.width))
   var first = 0
   for nth in 1..=tab.count(css("#strip > use")) {
