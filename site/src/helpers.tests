@@ -76,13 +76,17 @@ pub fn watchers_patches() -> List<Patch> {
   patches(laying.throws(first_design, 0, 72), DyePlan(first_design))
 }
 
-// The color of each mark in the last eye of Watchers. With an iris, those are its sliver, dye,
+pub fn lowest_eye(tab: BrowserTab) -> Text { eye_from_the_end(tab, 0) }
+
+pub fn indigo_eye(tab: BrowserTab) -> Text { eye_from_the_end(tab, 1) }
+
+// The color of each mark in one of Watchers' large eyes. With an iris, those are its sliver, dye,
 // ripples, white, rays, pupil and crackle.
-pub fn lowest_eye(tab: BrowserTab) -> Text {
+fn eye_from_the_end(tab: BrowserTab, places: Int) -> Text {
   all = watchers_patches()
-  eyes = all.filter(it => it.space.shape() == :eye)
-  lowest = eyes.max_by(it => it.space.heart().1) else panic("there's no eye")
-  marks = ".dyed > :nth-child({(all.find(lowest) else panic("it's lost")) + 1}) > path"
+  eyes = all.filter(it => it.space.shape() == :eye and it.space.width() > 300)
+  eye = eyes.sorted_by(it => -it.space.heart().1)[places]
+  marks = ".dyed > :nth-child({(all.find(eye) else panic("it's lost")) + 1}) > path"
   paints = List.filled_by(tab.count(css(marks)), at => {
     both =
       ["fill", "stroke"].filter_map(it => tab.attribute(css("{marks}:nth-child({at + 1})"), it))

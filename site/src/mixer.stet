@@ -1,11 +1,15 @@
-// The palette's eight colors, each with a picker and a field.
+// How many dyes are in use, and the palette's eight colors, each with a picker and a field.
 import icons { Icon }
 import ./color { Color }
-import ./palettes { Pot, least_ink_contrast, pots }
+import ./dye { RingSize }
+import ./palettes { Pot, least_ink_contrast, matching_neighbors, pots }
 import ./studio
+
+const ring_sizes: List<RingSize> = [2, 3, 4, 5, 6]
 
 pub view Mixer() {
   <div class="mixer">
+    <InUse/>
     for number, pot in pots key number {
       if pot == :ink {
         <button class="small" on.click={studio.turn_dyes()}>
@@ -14,6 +18,43 @@ pub view Mixer() {
       }
       <PotRow number={number} pot={pot}/>
     }
+  </div>
+}
+
+view InUse() {
+  var refusal = ""
+
+  task forget_at_each_step {
+    restart on studio.settled
+
+    @refusal = ""
+  }
+
+  fn choose(size: RingSize) {
+    if studio.design.palette.using(size) is some(palette) {
+      @refusal = ""
+      studio.set_palette(palette)
+    } else {
+      (vat, next) = matching_neighbors(studio.design.palette.dyes, size) else panic("none match")
+      @refusal = "Can't use {size}, since dyes {vat + 1} and {next + 1} match."
+    }
+  }
+
+  <div class="pot" role="group" aria-labelledby="in-use" aria-describedby="about-in-use">
+    <span id="in-use">"In use"</span>
+    <div class="segmented">
+      for size in ring_sizes {
+        <button
+          class="small"
+          aria-label="Use {size} dyes"
+          aria-pressed={studio.design.palette.in_use == size}
+          on.click={choose(size)}
+        >
+          "{size}"
+        </button>
+      }
+    </div>
+    <div id="about-in-use" class="about"><p class="refusal" role="alert">{@refusal}</p></div>
   </div>
 }
 
@@ -28,7 +69,9 @@ fn title_of(pot: Pot) -> Text {
 fn why_refused(pot: Pot, entry: Color) -> Text {
   match pot {
     :dye(vat) => {
-      neighbors = [(vat + 5) % 6, (vat + 1) % 6]
+      size = studio.design.palette.in_use
+      (before, after) = ((vat + size - 1) % size, (vat + 1) % size)
+      neighbors: List<Int> = if before == after { [after] } else { [before, after] }
       same = neighbors.filter(it => studio.design.palette.color(it) == entry).map(it => "{it + 1}")
       whom = if same.size == 1 { "neighbor, dye" } else { "neighbors, dyes" }
       "That matches its {whom} {same.join(" and ")}."
@@ -41,6 +84,7 @@ fn why_refused(pot: Pot, entry: Color) -> Text {
 // An entry shows as it's made, and becomes a step when it's finished.
 view PotRow(number: Int, pot: Pot) {
   live hex = studio.design.palette.in_pot(pot).hex()
+  live is_unused = pot is :dye(vat) and vat >= studio.design.palette.in_use
 
   // The field keeps a refused entry, so that it can be corrected.
   var typed: Text? = none
@@ -94,7 +138,7 @@ view PotRow(number: Int, pot: Pot) {
     }
   }
 
-  <div class="pot" role="group" aria-label="{title_of(pot)} color">
+  <div class="pot" class.unused={@is_unused} role="group" aria-label="{title_of(pot)} color">
     <label for="hex-{number}">{title_of(pot)}</label>
     <input
       type="color"
@@ -120,6 +164,7 @@ view PotRow(number: Int, pot: Pot) {
       on.blur={finish_typing()}
     />
     <div id="about-{number}" class="about">
+      if @is_unused { <p>"Unused"</p> }
       if pot == :ground { <p>"Shows only in the export and its preview."</p> }
       <p class="refusal" role="alert">{@refusal}</p>
     </div>

@@ -127,6 +127,16 @@ pub fn Palette.mixed(self, pot: Pot, entry: Color) -> Palette? {
   Palette.of(dyes, @in_use, ink, ground)
 }
 
+// The same colors with another number of dyes in use, unless that's refused.
+pub fn Palette.using(self, in_use: RingSize) -> Palette? {
+  claim (result is none) == any vat in 0..in_use { @dyes[vat] == @dyes[(vat + 1) % in_use] }
+  claim if result is some(made) {
+    made.in_use == in_use and made.dyes == @dyes and made.ink == @ink and made.ground == @ground
+  }
+
+  Palette.of(@dyes, in_use, @ink, @ground)
+}
+
 pub fn Palette.turned(self) -> Palette {
   claim every vat in 0..@in_use { result.dyes[(vat + 1) % @in_use] == @dyes[vat] }
   claim every vat in @in_use..6 { result.dyes[vat] == @dyes[vat] }

@@ -1,5 +1,5 @@
 import test_tabs { BoundingBox, BrowserTab, css, open_tab, role }
-import ./helpers { click_under, export, on_page, open_at, thread }
+import ./helpers { click_under, export, on_page, open_at, open_under, thread }
 
 with test_tabs
 
@@ -106,6 +106,19 @@ test "at 1280 by 720, one click shows the whole of any topic, and the tally too"
     expect tab.is_visible(control) and not settings.overlaps(tally)
     expect (tab.bounding_boxes(role(:tab)) + [settings, tally]).all(box => is_in_panel(tab, box))
   }
+}
+
+test "the dyes still fit with some unused, and a refusal beside the number and two fields" {
+  tab = open_under("Dyes", 0)
+  tab.resize(1280, 720)
+  for button in ["Use 2 dyes", "Use 5 dyes"] { tab.click(button) }
+  for field in ["Dye 6", "Ground"] {
+    tab.type(field, "x")
+    tab.press("enter")
+  }
+
+  boxes = tab.bounding_boxes(css(".pattern, [role=tabpanel], .tally"))
+  expect tab.count(css(".refusal:not(:empty)")) == 3 and boxes.all(box => is_in_panel(tab, box))
 }
 
 test "the tally is in view while any slider moves, even where the settings have to scroll" {

@@ -53,7 +53,7 @@ pub const samples: List<Pattern> = [
   },
 ]
 
-// It keeps the colors and the fillings of the design before it.
+// It keeps the palette and the fillings of the design before it.
 pub fn surprise(seed: Int, before: Design) -> Design {
   var rng = random.new(seed)
   var design = Design {
