@@ -16,6 +16,9 @@ ANTIALIASING = 12
 COLORWAY = ("?cloth=ama.10.18-kofi.14.12.lob-bisi.16.8-tunde.10.16.lob-nia.12.20-sefu.16.4-2"
             "-222a80.0b5d3b.3049b8.f2247f.222a80.f6cf6e.100f35.f3e7cd-veins.plain.iris")
 
+HARMATTAN = "27245f.e9a114.a3341b.f6d995.5e1d2d.ee7622.25101c.25101c"
+CARNIVAL = "?cloth=ama.10.21-kofi.14.10.lob-bisi.18.4.lob-tunde.17.17-nia.20.17-sefu.11.23.lob"
+
 
 def uncut(svg, width, height):
     """What the tile's pattern holds, drawn on past its edges, where the pattern cuts it off."""
@@ -32,6 +35,10 @@ def uncut(svg, width, height):
     return ElementTree.tostring(root)
 
 
+def off_by(picture, other, line):
+    return mean(difference(picture.color_at(*at), other.color_at(*at)) for at in line)
+
+
 class Tile(BrowserTest):
     def export(self, settings, layout, query=""):
         self.open_site(query)
@@ -45,6 +52,11 @@ class Tile(BrowserTest):
         self.visit(page.as_uri(), width, height)
         return self.screenshot()
 
+    def without_joins(self, file, width, height):
+        reference = self.folder / "uncut.svg"
+        reference.write_bytes(uncut(file.read_bytes(), width, height))
+        return self.as_background(reference, width + MARGIN, height + MARGIN)
+
     def expect_tile(self, file, width, height):
         tiled = self.as_background(file, width + 480, height + 240)
         size = "() => [document.images[0].naturalWidth, document.images[0].naturalHeight]"
@@ -53,15 +65,12 @@ class Tile(BrowserTest):
             for y in range(0, tiled.height, 5):
                 self.assertEqual(tiled.color_at(x, y), tiled.color_at(x % width, y % height))
 
-        reference = self.folder / "uncut.svg"
-        reference.write_bytes(uncut(file.read_bytes(), width, height))
-        whole = self.as_background(reference, width + MARGIN, height + MARGIN)
+        whole = self.without_joins(file, width, height)
         for step in range(-MARGIN, MARGIN):
             row = [(x, height + step) for x in range(width)]
             column = [(width + step, y) for y in range(height)]
             for line in row, column:
-                off_by = mean(difference(tiled.color_at(*at), whole.color_at(*at)) for at in line)
-                self.assertLess(off_by, ANTIALIASING, f"there's a seam from {line[0]}")
+                self.assertLess(off_by(tiled, whole, line), ANTIALIASING, f"a seam from {line[0]}")
 
     def test_watchers_as_strips(self):
         self.expect_tile(self.export(["Watchers"], "Strips"), 800, 480)
@@ -77,6 +86,23 @@ class Tile(BrowserTest):
 
     def test_a_colorway_on_a_pale_ground_mirrored(self):
         self.expect_colorway("Mirrored", 1440)
+
+    def test_four_dyes_with_three_rounds(self):
+        self.expect_tile(self.export([], "Strips", f"{CARNIVAL}-3-4.{HARMATTAN}"), 800, 1440)
+
+    def test_the_longest_tile_as_strips(self):
+        self.expect_tile(self.export([], "Strips", f"{CARNIVAL}-4-5.{HARMATTAN}"), 800, 4800)
+
+    def test_the_longest_tile_mirrored(self):
+        """Chromium softens all of a pattern of over 2048² pixels, so the rest sets the standard."""
+        file = self.export([], "Mirrored", f"{CARNIVAL}-4-5.{HARMATTAN}")
+        tiled = self.as_background(file, 1440 + MARGIN, 4800 + MARGIN)
+        whole = self.without_joins(file, 1440, 4800)
+
+        def worst(rows):
+            return max(off_by(tiled, whole, [(x, y) for x in range(1440)]) for y in rows)
+
+        self.assertLess(worst(range(4800 - MARGIN, 4800 + MARGIN)), worst(range(100, 4700, 50)))
 
     def expect_colorway(self, layout, width):
         file = self.export([], layout, COLORWAY)
