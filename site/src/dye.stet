@@ -66,7 +66,18 @@ pub proof fn dyes_repeat(design: Design, x: Int, here: Int, below: Int) {
   spec plan = DyePlan(design)
   claim plan.vat_at(x, below) == plan.vat_at(x, here)
 
-  more_of_each(plan.depths_at(x), here, below, plan.fine_length, repeats_a_tile(design))
+  vats_come_round(plan, x, here, below, repeats_a_tile(design))
+}
+
+proof fn vats_come_round(plan: DyePlan, x: Int, here: Int, below: Int, repeats: Int) {
+  require repeats >= 0, below == here + repeats * plan.fine_length
+  require repeats * plan.curves.size % plan.ring == 0
+  claim plan.vat_at(x, below) == plan.vat_at(x, here)
+
+  spec depths = plan.depths_at(x)
+  spec count = depths.size + depths.sum(depth => (here - depth).floor_div(plan.fine_length))
+  more_of_each(depths, here, below, plan.fine_length, repeats)
+  steps_round(count, repeats * depths.size, plan.ring)
 }
 
 // Whether a throw passes between two depths in a column.
@@ -113,5 +124,8 @@ proof fn vat_moves_on(plan: DyePlan, x: Int, upper: Int, lower: Int, turn: Int, 
 
   claim plan.vat_at(x, lower) == (plan.vat_at(x, upper) + step) % plan.ring
 
-  only_one_counts(plan.depths_at(x), upper, lower, plan.fine_length, turn, step)
+  spec depths = plan.depths_at(x)
+  spec count = depths.size + depths.sum(depth => (upper - depth).floor_div(plan.fine_length))
+  only_one_counts(depths, upper, lower, plan.fine_length, turn, step)
+  steps_round(count, step, plan.ring)
 }

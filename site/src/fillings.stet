@@ -1,4 +1,5 @@
 // What's drawn in the wax. Each family of shapes has a filling.
+import ./color { Color }
 import ./inks { Inks }
 import ./marks { Mark }
 import ./palettes { cotton }
@@ -21,7 +22,18 @@ pub fn Fillings.in_shape(self, shape: Shape) -> edit Filling { @chosen[Int(shape
 // A filling stays this far from the thread.
 const margin = 5.5
 
+spec fn is_among(paint: Color?, inks: Inks) -> Bool {
+  paint is none
+    or paint == cotton
+    or paint == inks.accent
+    or paint == inks.fine
+    or paint == inks.rays
+    or paint == inks.darkest
+}
+
 pub fn Filling.marks(self, space: Space, inks: Inks) -> List<Mark> {
+  claim every mark in result { is_among(mark.fill, inks) and is_among(mark.stroke, inks) }
+
   center = roomiest_point(space)
   radius = room_at(space, center) - margin
   match self {

@@ -53,6 +53,13 @@ pub fn Palette.named(self) -> NamedPalette? {
 // The dye that's this many places round the ring from the first, so never one that's unused.
 pub fn Palette.color(self, places: Size) -> Color { @dyes[places % @in_use] }
 
+// Whether a color is one that the printer is being paid for, apart from the ground.
+pub spec fn is_paid_for(shade: Color, palette: Palette) -> Bool {
+  shade == cotton
+    or shade == palette.ink
+    or any vat in 0..palette.in_use { shade == palette.dyes[vat] }
+}
+
 pub fn Palette.ground_dots(self) -> Color {
   claim result == if @in_use == 2 { @dyes[0] } else { @dyes[2] }
 

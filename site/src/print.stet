@@ -3,7 +3,7 @@ import ./crackle { crackle }
 import ./dye { DyePlan, Vat }
 import ./fillings { Fillings }
 import ./inks { inks_on }
-import ./marks { Mark }
+import ./marks { Mark, keeps_to }
 import ./palettes { Palette }
 import ./paths { Point, outline }
 import ./spaces { Space, closed_spaces }
@@ -43,6 +43,9 @@ pub fn Patch.id(self) -> (Int, Int) { (@space.top[0].throw.number, @space.west()
 pub fn Patch.origin(self) -> Int { @space.top[0].throw.curve.west }
 
 pub fn Patch.marks(self, palette: Palette, fillings: Fillings) -> List<Mark> {
+  // No mark has a color but the dyes in use, the ink and cotton.
+  claim every mark in result { keeps_to(mark, palette) }
+
   space = @space.raised(@origin())
   inks = inks_on(palette, @vat)
   dyed: List<Mark> = [

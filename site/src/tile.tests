@@ -121,6 +121,16 @@ test "in each strip, the thread is painted last, as cotton on a dark edge" (
   }
 }
 
+test "the file has no color but the dyes in use, the ink, the ground and cotton" (design: Design) {
+  palette = design.palette
+  allowed = (palette.dyes[..palette.in_use] + [palette.ink, palette.ground]).map(it => it.hex())
+  picture = read_picture(tile_svg(design, :strip))
+  paints = picture.paths.flat_map(it => [it.fill, it.stroke]).filter(it => it != "none")
+  for paint in paints + [picture.ground.color, picture.ground.dot_color] {
+    expect allowed.has(paint) or paint == "#fbf0d9"
+  }
+}
+
 test "the ground's dots run on evenly from tile to tile" {
   (layout, rounds) = (each(Layout.strip, Layout.mirrored), each(2, 3, 4))
   picture = read_picture(tile_svg(Design { ..first_design, rounds }, layout))

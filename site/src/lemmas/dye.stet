@@ -11,6 +11,12 @@ proof fn more_of_each(depths: [Int], here: Int, below: Int, length: Int, repeats
   more_of_each(depths[1..], here, below, length, repeats)
 }
 
+proof fn steps_round(count: Int, steps: Int, ring: RingSize) {
+  require steps >= 0
+  claim (count + steps).floor_mod(ring) == (count.floor_mod(ring) + steps) % ring
+  claim if steps % ring == 0 { (count + steps).floor_mod(ring) == count.floor_mod(ring) }
+}
+
 // How many copies of a curve pass between two depths, if they're `length` apart.
 spec fn copies_between(depth: Int, upper: Int, lower: Int, length: Int) -> Int {
   (lower - depth).floor_div(length) - (upper - depth).floor_div(length)
