@@ -74,6 +74,18 @@ const saved_links: List<Saved> = [
     },
     gorge: "68eb6f53",
   },
+  Saved {
+    link: "ama.10.18-kofi.14.12.lob-bisi.16.8-tunde.10.16.lob-nia.12.20-sefu.16.4-3"
+      + "-5.27245f.e9a114.a3341b.f6d995.5e1d2d.ee7622.25101c.25101c",
+    cloth: Fingerprint {
+      thread: "b6124986",
+      dyes: "5596222a",
+      fillings: "5745b526",
+      layering: "2a5bdba6",
+      ground: "7c8b87c4",
+    },
+    gorge: "68eb6f53",
+  },
 ]
 
 fn digest(text: Str) -> Text { codec.hex(sha256.sha256(text)[..4]) }
