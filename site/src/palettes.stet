@@ -51,7 +51,11 @@ pub fn Palette.named(self) -> NamedPalette? {
 }
 
 // The dye that's this many places round the ring from the first, so never one that's unused.
-pub fn Palette.color(self, places: Size) -> Color { @dyes[places % @in_use] }
+pub fn Palette.color(self, places: Size) -> Color {
+  claim if places < @in_use { result == @dyes[places] }
+
+  @dyes[places % @in_use]
+}
 
 // Whether a color is one that the printer is being paid for, apart from the ground.
 pub spec fn is_paid_for(shade: Color, palette: Palette) -> Bool {
