@@ -40,12 +40,6 @@ def off_by(picture, other, line):
 
 
 class Tile(BrowserTest):
-    def export(self, settings, layout, query=""):
-        self.open_site(query)
-        for label in "Back to the start", *settings, "Export", layout, "Download SVG":
-            self.click(label)
-        return wait_for("the file", lambda: next(self.folder.glob("*.svg"), None))
-
     def as_background(self, file, width, height):
         page = file.with_suffix(".html")
         page.write_text(f'<body style="background: url({file.name})"><img hidden src={file.name}>')

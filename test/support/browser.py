@@ -132,6 +132,12 @@ class BrowserTest(unittest.TestCase):
           return button != null
         }""", label))
 
+    def export(self, settings, layout, query=""):
+        self.open_site(query)
+        for label in "Back to the start", *settings, "Export", layout, "Download SVG":
+            self.click(label)
+        return wait_for("the file", lambda: next(self.folder.glob("*.svg"), None))
+
     def screenshot(self):
         png = self.send("Page.captureScreenshot", optimizeForSpeed=True)["data"]
         return Screenshot(*self.call(DECODE, png))
