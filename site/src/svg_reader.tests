@@ -153,6 +153,26 @@ fn read_ground(color: Str, pattern: Element) -> Ground {
 // What shows in a file's frame. The paths are in the order that they're painted, over the ground.
 pub data Picture { frame: Area, ground: Ground, paths: List<Painted> }
 
+fn Element.shown(self) -> List<Element> {
+  @children.filter(child => child.tag != "title" and child.tag != "defs")
+}
+
+// All the tags, and all the fills and strokes, that go into what a file shows.
+pub fn means_of(file: Str) -> (Set<Text>, Set<Text>) {
+  root = parse(file)
+  var tags = Set<Text>(), paints = Set<Text>(), followed = Set<Text>(), waiting = root.shown()
+  loop {
+    element = waiting.pop() else return (tags, paints)
+    tags.add(element.tag)
+    for name, value in element.attributes {
+      if name is "fill" | "stroke" { paints.add(value) }
+      if name == "href" and followed.add(value) { waiting.push(root.target(value)) }
+    }
+
+    waiting.extend(element.children)
+  }
+}
+
 pub fn read_picture(file: Str) -> Picture {
   root = parse(file)
   root.insist_on("svg", [
@@ -163,8 +183,7 @@ pub fn read_picture(file: Str) -> Picture {
     panic("the thread would have spikes at its pegs")
   }
 
-  shown = root.children.filter(child => child.tag != "title" and child.tag != "defs")
-  [sheet] = shown else panic("the file doesn't show just one sheet")
+  [sheet] = root.shown() else panic("the file doesn't show just one sheet")
   size = unwrapped(root.get("viewBox"), "0 0 ", "").words().list().map(word => whole(word))
   frame = Area { right: size[0], bottom: size[1] }
   if root.area() != frame { panic("the file's size in pixels isn't its frame's") }

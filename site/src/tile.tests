@@ -6,7 +6,7 @@ import ./patterns { first_design }
 import ./plain_dye { counted_vat, rounds_a_tile }
 import ./print { Patch, patches }
 import ./spaces { closed_spaces }
-import ./svg_reader { Painted, Place, number, read_picture }
+import ./svg_reader { Painted, Place, means_of, number, read_picture }
 import ./thread { fineness, throws }
 
 fn between(text: Str, start: Str, end: Str) -> Text {
@@ -129,6 +129,14 @@ test "the file has no color but the dyes in use, the ink, the ground and cotton"
   for paint in paints + [picture.ground.color, picture.ground.dot_color] {
     expect allowed.has(paint) or paint == "#fbf0d9"
   }
+}
+
+// A browser prints those as vectors, but may make a bitmap of anything else, such as a pattern.
+test "all that the file shows is plain shapes in flat colors" (design: Design, layout: Layout) {
+  (tags, paints) = means_of(tile_svg(design, layout))
+  for paint in paints { expect paint == "none" or Color.parse(paint)?.hex() == paint }
+  for tag in tags { expect tag is "g" | "use" | "rect" | "path" }
+  expect tags.has("path")
 }
 
 test "the ground's dots run on evenly from tile to tile" {
