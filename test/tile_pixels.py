@@ -1,17 +1,13 @@
 #!/usr/bin/env python3
 """Downloads the file from the page, and looks at what a browser makes of it."""
-import copy
 import unittest
-from statistics import mean
+from itertools import product
 from xml.etree import ElementTree
 
-from support.browser import BrowserTest, difference, wait_for
+from support.browser import ANTIALIASING, BrowserTest, off_by
 
 # How many pixels are compared on each side of a join.
 MARGIN = 20
-
-# Two drawings of one cloth differ by up to 8 in 255 along a line of pixels, even far from a join.
-ANTIALIASING = 12
 
 COLORWAY = ("?cloth=ama.10.18-kofi.14.12.lob-bisi.16.8-tunde.10.16.lob-nia.12.20-sefu.16.4-2"
             "-222a80.0b5d3b.3049b8.f2247f.222a80.f6cf6e.100f35.f3e7cd-veins.plain.iris")
@@ -21,22 +17,20 @@ CARNIVAL = "?cloth=ama.10.21-kofi.14.10.lob-bisi.18.4.lob-tunde.17.17-nia.20.17-
 
 
 def uncut(svg, width, height):
-    """What the tile's pattern holds, drawn on past its edges, where the pattern cuts it off."""
+    """What the tile holds, drawn on past its edges, where the frame cuts it off."""
     root = ElementTree.fromstring(svg)
     size = {"width": str(width + MARGIN), "height": str(height + MARGIN)}
     root.attrib.update(size, viewBox="0 0 {width} {height}".format(**size))
-    flat, dotted, *strips = copy.deepcopy(root.find(".//*[@id='cloth']"))
-    for ground in flat, dotted:
-        ground.attrib.update(size, x="0", y="0")
-    root[-1:] = [flat, dotted]
+    tile = root.find(".//*[@id='tile']")
+    flat, dotted, *strips = tile
+    flat.attrib.update(size, x="0", y="0")
+    tile[:] = [flat]
+    group = "{http://www.w3.org/2000/svg}g"
+    for left, top in product((0, width), (0, height)):
+        ElementTree.SubElement(tile, group, transform=f"translate({left} {top})").append(dotted)
     for left in 0, width:
-        group = "{http://www.w3.org/2000/svg}g"
-        ElementTree.SubElement(root, group, transform=f"translate({left})").extend(strips)
+        ElementTree.SubElement(tile, group, transform=f"translate({left})").extend(strips)
     return ElementTree.tostring(root)
-
-
-def off_by(picture, other, line):
-    return mean(difference(picture.color_at(*at), other.color_at(*at)) for at in line)
 
 
 class Tile(BrowserTest):
@@ -88,7 +82,7 @@ class Tile(BrowserTest):
         self.expect_tile(self.export([], "Strips", f"{CARNIVAL}-4-5.{HARMATTAN}"), 800, 4800)
 
     def test_the_longest_tile_mirrored(self):
-        """Chromium softens all of a pattern of over 2048² pixels, so the rest sets the standard."""
+        """Chromium softens a repeated picture of over 2048² pixels, so the rest sets the standard."""
         file = self.export([], "Mirrored", f"{CARNIVAL}-4-5.{HARMATTAN}")
         tiled = self.as_background(file, 1440 + MARGIN, 4800 + MARGIN)
         whole = self.without_joins(file, 1440, 4800)

@@ -68,11 +68,9 @@ fn Element.target(self, reference: Str) -> Element {
   found[0]
 }
 
-fn Element.pattern(self, fill: Str) -> Element {
-  found = @target(unwrapped(fill, "url(", ")"))
-  found.insist_on("pattern", ["id", "width", "height", "patternUnits"])
-  if found.get("patternUnits") != "userSpaceOnUse" { panic("{fill} is in other units") }
-  found
+fn Element.used_by(self, copier: Element) -> Element {
+  copier.insist_on("use", ["href"])
+  @target(copier.get("href"))
 }
 
 pub data Area { left: Int = 0, top: Int = 0, right: Int, bottom: Int }
@@ -138,16 +136,36 @@ fn paint(root: Element, element: Element, outer: Place, edit painted: List<Paint
 // A flat color, under one cell of dots that's repeated. Each dot is given by the square round it.
 pub data Ground { color: Text, cell: Area, dots: List<Area>, dot_color: Text }
 
-fn read_ground(color: Str, pattern: Element) -> Ground {
-  [group] = pattern.children else panic("the ground isn't one group")
-  group.insist_on("g", ["fill"])
-  dots = group.children.map(dot => {
-    dot.insist_on("circle", ["cx", "cy", "r"])
-    (x, y, radius) = (dot.length("cx"), dot.length("cy"), dot.length("r"))
-    Area { left: x - radius, top: y - radius, right: x + radius, bottom: y + radius }
-  })
+// A dot is two half circles, from its left side to its right and back.
+fn read_dot(path: Str) -> Area {
+  [start, out, back] = path.split('a').list() else panic("{path} isn't two arcs")
+  (x, y) = start.cut(' ')
+  (left, middle, radius) = (whole(x), whole(y else ""), whole(out.cut(' ').0))
+  arc = "{radius} {radius} 0 0 0"
+  if out != "{arc} {2 * radius} 0" or back != "{arc} {-2 * radius} 0" { panic("{path} isn't round") }
+  Area { left, top: middle - radius, right: left + 2 * radius, bottom: middle + radius }
+}
 
-  Ground { color, cell: pattern.area(), dots, dot_color: group.get("fill") }
+// The file has rows of dots, which have to come to one square cell, repeated all over the frame.
+fn read_ground(root: Element, color: Str, rows: Element) -> Ground {
+  rows.insist_on("g", ["fill"])
+  (frame, first) = (root.area(), rows.children[0])
+  side = frame.bottom / rows.children.size
+  for at, row in rows.children {
+    row.insist_on("use", ["href", "y"])
+    if row.get("href") != first.get("href") or row.length("y") != at * side {
+      panic("the rows of dots are uneven")
+    }
+  }
+
+  path = root.target(first.get("href"))
+  path.insist_on("path", ["id", "d"])
+  row = unwrapped(path.get("d"), "M", "").split('M').list().map(dot => read_dot(dot))
+  dots = row.filter(dot => dot.left < side)
+  repeated = List.filled_by(frame.right / side, at => at * side)
+    .flat_map(x => dots.map(dot => Area { ..dot, left: dot.left + x, right: dot.right + x }))
+  if row != repeated { panic("the dots in a row are uneven") }
+  Ground { color, cell: Area { right: side, bottom: side }, dots, dot_color: rows.get("fill") }
 }
 
 // What shows in a file's frame. The paths are in the order that they're painted, over the ground.
@@ -175,25 +193,28 @@ pub fn means_of(file: Str) -> (Set<Text>, Set<Text>) {
 
 pub fn read_picture(file: Str) -> Picture {
   root = parse(file)
-  root.insist_on("svg", [
-    "xmlns", "width", "height", "viewBox", "stroke-linecap", "stroke-linejoin",
-  ])
+  root.insist_on("svg", ["xmlns", "width", "height", "viewBox", "preserveAspectRatio"])
   if root.get("xmlns") != "http://www.w3.org/2000/svg" { panic("the file isn't SVG") }
-  if root.get("stroke-linecap") != "round" or root.get("stroke-linejoin") != "round" {
-    panic("the thread would have spikes at its pegs")
-  }
-
-  [sheet] = root.shown() else panic("the file doesn't show just one sheet")
+  if root.get("preserveAspectRatio") != "xMidYMid slice" { panic("scaling could bare an edge") }
   size = unwrapped(root.get("viewBox"), "0 0 ", "").words().list().map(word => whole(word))
   frame = Area { right: size[0], bottom: size[1] }
   if root.area() != frame { panic("the file's size in pixels isn't its frame's") }
-  cloth = root.pattern(sheet.fill_over(frame))
-  if cloth.area() != frame { panic("the frame isn't one tile") }
 
-  [flat, dotted, ..] = cloth.children else panic("the cloth has no ground")
+  [sheet] = root.shown() else panic("the file doesn't show just one sheet")
+  cloth = root.target("#cloth")
+  cloth.insist_on("pattern", ["id", "width", "height", "patternUnits"])
+  if cloth.get("patternUnits") != "userSpaceOnUse" { panic("the pattern is in other units") }
+  if cloth.area() != frame or cloth.children != [sheet] { panic("the pattern isn't what shows") }
+
+  tile = root.used_by(sheet)
+  tile.insist_on("g", ["id", "stroke-linecap", "stroke-linejoin"])
+  if tile.get("stroke-linecap") != "round" or tile.get("stroke-linejoin") != "round" {
+    panic("the thread would have spikes at its pegs")
+  }
+
+  [flat, dotted, ..] = tile.children else panic("the cloth has no ground")
   var paths = List<Painted>()
-  for layer in cloth.children[2..] { paint(root, layer, Place {}, edit paths) }
+  for layer in tile.children[2..] { paint(root, layer, Place {}, edit paths) }
 
-  ground = read_ground(flat.fill_over(frame), root.pattern(dotted.fill_over(frame)))
-  Picture { frame, ground, paths }
+  Picture { frame, ground: read_ground(root, flat.fill_over(frame), dotted), paths }
 }

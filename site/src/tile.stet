@@ -36,38 +36,47 @@ pub fn why_tile_is_long(design: Design) -> Text? {
   "With {dyes} dyes, the colors take {repeats} repeats to come round, so a tile is that long."
 }
 
-// The file is a picture of exactly one tile, with a pixel to each unit. The tile is also a
-// <pattern>, which runs on past the frame, so that no edge is left bare if the picture is scaled.
+// The file is a picture of exactly one tile, with a pixel to each unit. It offers the tile as a
+// <pattern> too, but paints with none, since a browser prints a pattern as a bitmap.
+//
+// A scaled picture is rounded to whole pixels. So that no edge is then left bare, the tile covers
+// whatever box it's given, and its ground runs on past the frame.
 pub fn tile_svg(design: Design, layout: Layout) -> Text {
   (width, height) = (layout.width, tile_length(design))
   patches = one_tile(design)
   file: Html = """
-    <svg xmlns="http://www.w3.org/2000/svg" width="{width}" height="{height}" viewBox="0 0 {width} {height}" stroke-linecap="round" stroke-linejoin="round">
+    <svg xmlns="http://www.w3.org/2000/svg" width="{width}" height="{height}" viewBox="0 0 {width} {height}" preserveAspectRatio="xMidYMid slice">
     <title>One Thread Across the Canyon</title>
     <defs>
-    {ground_dots(design)}
+    <path id="dots" d="{row_of_dots(width)}"/>
     <g id="spaces">{spaces(patches, design)}</g>
     <g id="strip">{stamps(design, patches).map(copy_of_space)}<g id="thread">{paths(tile_thread(design))}</g></g>
-    <pattern id="cloth" width="{width}" height="{height}" patternUnits="userSpaceOnUse">
+    <g id="tile" stroke-linecap="round" stroke-linejoin="round">
     <rect x="-20" y="-20" width="{width + 40}" height="{height + 40}" fill="{design.palette.ground.hex()}"/>
-    <rect width="{width}" height="{height}" fill="url(#ground)"/>
+    <g fill="{design.palette.ground_dots().hex()}">{List.filled_by(height / ground_spacing, copy_of_dots)}</g>
     {layout.placings().map(placing => copy_of_strip(placing))}
-    </pattern>
+    </g>
+    <pattern id="cloth" width="{width}" height="{height}" patternUnits="userSpaceOnUse"><use href="#tile"/></pattern>
     </defs>
-    <rect x="{-3 * width}" y="{-3 * height}" width="{7 * width}" height="{7 * height}" fill="url(#cloth)"/>
+    <use href="#tile"/>
     </svg>
     """
   file.xml()
 }
 
-// These show where the canyon did.
-fn ground_dots(design: Design) -> Html {
-  """
-    <pattern id="ground" width="{ground_spacing}" height="{ground_spacing}" patternUnits="userSpaceOnUse">
-    <g fill="{design.palette.ground_dots().hex()}"><circle cx="5" cy="5" r="2"/><circle cx="15" cy="15" r="2"/></g>
-    </pattern>
-    """
+// The ground's dots show where the canyon did.
+fn row_of_dots(width: Int) -> Text {
+  var path = ""
+  for left in 0..width by ground_spacing {
+    for at in [5, 15] {
+      path.add("M{left + at - 2} {at}a2 2 0 0 0 4 0a2 2 0 0 0 -4 0")
+    }
+  }
+
+  path
 }
+
+fn copy_of_dots(row: Int) -> Html { "<use href=\"#dots\" y=\"{row * ground_spacing}\"/>" }
 
 fn paths(marks: [Mark]) -> List<Html> { marks.map(path) }
 

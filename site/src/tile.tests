@@ -33,10 +33,10 @@ test "the pattern is the size of the frame, and its strips fill it" {
     (Layout.strip, `width="800" height="480"`, "translate(40)"),
     (Layout.mirrored, `width="1440" height="480"`, "translate(0), translate(1440) scale(-1 1)"),
   )
-  pattern = between(tile_svg(first_design, layout), `<pattern id="cloth" `, "</pattern>")
-  expect pattern.starts_with(size)
-  expect pattern.split_text(`transform="`).list()[1..].map(it => it.cut('"').0).join(", ")
-    == placings
+  file = tile_svg(first_design, layout)
+  expect between(file, `<pattern id="cloth" `, "</pattern>").starts_with(size)
+  tile = between(file, `<g id="tile"`, "<pattern")
+  expect tile.split_text(`transform="`).list()[1..].map(it => it.cut('"').0).join(", ") == placings
 }
 
 test "the file's thread is one stroke, with both ends outside the tile" (design: Design) {

@@ -14,6 +14,10 @@ import threading
 import time
 import unittest
 from pathlib import Path
+from statistics import mean
+
+# Two drawings of one cloth differ by up to 8 in 255 along a line of pixels, even far from a join.
+ANTIALIASING = 12
 
 # The browser decodes its own screenshots, since Python has no reader of PNG.
 DECODE = """async png => {
@@ -30,6 +34,10 @@ DECODE = """async png => {
 
 def difference(color, other):
     return max(abs(one - two) for one, two in zip(color, other))
+
+
+def off_by(picture, other, line):
+    return mean(difference(picture.color_at(*at), other.color_at(*at)) for at in line)
 
 
 def wait_for(what, find):
