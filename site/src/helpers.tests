@@ -1,4 +1,4 @@
-import test_tabs { BrowserTab, css, open_tab, role }
+import test_tabs { BrowserTab, css, open_blank_tab, open_tab, role }
 import ./color { Color }
 import ./design { Design }
 import ./dye { DyePlan, RingSize }
@@ -33,6 +33,17 @@ pub fn open_at(throws: Int, address: Str = "/") -> BrowserTab {
   tab.set_frame_rate(10)
   tab.click("Back to the start")
   tab.type("Throws woven", "{throws}")
+  tab
+}
+
+// Opens it paused at the start, on a touch screen.
+pub fn open_by_touch(width: Int, height: Int, address: Str = "/") -> BrowserTab {
+  tab = open_blank_tab()
+  tab.add_touch_screen()
+  tab.set_frame_rate(10)
+  tab.resize(width, height)
+  tab.visit(address)
+  tab.press_in("Throws woven", "home")
   tab
 }
 
