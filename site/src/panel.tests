@@ -1,5 +1,8 @@
 import test_tabs { BoundingBox, BrowserTab, css, open_tab, role }
-import ./helpers { click_under, export, on_page, open_at, open_under, thread }
+import ./helpers {
+  click_under, export, on_page, open_at, open_by_touch, open_under, thread, watchers_link,
+}
+import ./weavers { Weaver }
 
 with test_tabs
 
@@ -131,4 +134,50 @@ test "the tally is in view while any slider moves, even where the settings have 
     pinned = tab.bounding_boxes(css(".tally, [role=tablist]"))
     expect pinned.all(box => is_in_panel(tab, box) and not box.overlaps(tab.bounding_box(slider)))
   }
+}
+
+// Where a finger goes from where it lands: straight, slanting, or with a wobble to begin with.
+const swipes: List<List<(F64, F64)>> = [
+  [(0.0, -90.0)],
+  [(0.0, 60.0)],
+  [(50.0, -60.0)],
+  [(-40.0, 40.0)],
+  [(9.0, 0.0), (9.0, -90.0)],
+]
+
+// What's shown and saved of the design and the weaving, and whether there are steps each way.
+fn state(tab: BrowserTab) -> List<Text> {
+  steps = "{tab.is_enabled("Undo")} {tab.is_enabled("Redo")}"
+  [tab.screen(), tab.address(), thread(tab), steps]
+}
+
+test "no swipe up or down changes anything, whichever control it starts on" {
+  set_time_limit(120s)
+  sliders = Weaver.all.flat_map(it => ["{it.title}'s stroll", "{it.title}'s slack"])
+  (topic, controls) = each(
+    ("Weavers", sliders),
+    ("Weavers", ["Throws woven", "Shoal", "Kofi throws to", "Nia lobs it high"]),
+    ("Dyes", ["Hibiscus", "Use 3 dyes", "Dye 2 picker", "Dye 3", "Turn the dyes"]),
+  )
+  tab = open_by_touch(390, 844)
+  tab.press_in("Throws woven", "pageup")
+  for button in ["Canoes", "Surprise me"] { tab.click(button) }
+  surprise = tab.address()
+  for button in ["Undo", role(:tab, topic)] { tab.click(button) }
+
+  before = state(tab)
+  for at, control in controls {
+    x = tab.bounding_box(control).width * (if at % 3 == 0 { 0.8 } else { 0.2 })
+    for swipe in swipes {
+      tab.finger_down(control, x, 8.0)
+      for (across, down) in swipe { tab.finger_move(control, x + across, 8.0 + down) }
+      tab.finger_up()
+      expect state(tab) == before
+    }
+  }
+
+  tab.click("Redo")
+  expect tab.address() == surprise
+  for _ in 0..2 { tab.click("Undo") }
+  expect tab.address() == watchers_link and tab.is_disabled("Undo")
 }
