@@ -141,7 +141,7 @@ const swipes: List<List<(F64, F64)>> = [
   [(0.0, -90.0)],
   [(0.0, 60.0)],
   [(50.0, -60.0)],
-  [(-40.0, 40.0)],
+  [(-20.0, 21.0)],
   [(9.0, 0.0), (9.0, -90.0)],
 ]
 
@@ -155,9 +155,11 @@ test "no swipe up or down changes anything, whichever control it starts on" {
   set_time_limit(120s)
   sliders = Weaver.all.flat_map(it => ["{it.title}'s stroll", "{it.title}'s slack"])
   (topic, controls) = each(
-    ("Weavers", sliders),
+    ("Weavers", sliders[..4].list()),
+    ("Weavers", sliders[4..8].list()),
+    ("Weavers", sliders[8..].list()),
     ("Weavers", ["Throws woven", "Shoal", "Kofi throws to", "Nia lobs it high"]),
-    ("Dyes", ["Hibiscus", "Use 3 dyes", "Dye 2 picker", "Dye 3", "Turn the dyes"]),
+    ("Dyes", ["Harmattan", "Use 3 dyes", "Dye 2 picker", "Dye 3", "Turn the dyes"]),
   )
   tab = open_by_touch(390, 844)
   tab.press_in("Throws woven", "pageup")

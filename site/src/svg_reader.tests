@@ -142,7 +142,10 @@ fn read_dot(path: Str) -> Area {
   (x, y) = start.cut(' ')
   (left, middle, radius) = (whole(x), whole(y else ""), whole(out.cut(' ').0))
   arc = "{radius} {radius} 0 0 0"
-  if out != "{arc} {2 * radius} 0" or back != "{arc} {-2 * radius} 0" { panic("{path} isn't round") }
+  if out != "{arc} {2 * radius} 0" or back != "{arc} {-2 * radius} 0" {
+    panic("{path} isn't round")
+  }
+
   Area { left, top: middle - radius, right: left + 2 * radius, bottom: middle + radius }
 }
 
@@ -162,7 +165,8 @@ fn read_ground(root: Element, color: Str, rows: Element) -> Ground {
   path.insist_on("path", ["id", "d"])
   row = unwrapped(path.get("d"), "M", "").split('M').list().map(dot => read_dot(dot))
   dots = row.filter(dot => dot.left < side)
-  repeated = List.filled_by(frame.right / side, at => at * side)
+  repeated = List
+    .filled_by(frame.right / side, at => at * side)
     .flat_map(x => dots.map(dot => Area { ..dot, left: dot.left + x, right: dot.right + x }))
   if row != repeated { panic("the dots in a row are uneven") }
   Ground { color, cell: Area { right: side, bottom: side }, dots, dot_color: rows.get("fill") }

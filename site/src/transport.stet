@@ -2,6 +2,7 @@
 import icons { Icon }
 import ./icon_button { IconButton }
 import ./playback { Tempo }
+import ./slider { Slider }
 import ./weaving { throws_in_gorge }
 
 pub view Transport() {
@@ -32,13 +33,12 @@ pub view Transport() {
         <Icon name={icons.fast_forward}/>
       </IconButton>
     </div>
-    <input
-      type="range"
-      aria-label="Throws woven"
-      min="0"
-      max={throws_in_gorge}
-      value={playback.done}
-      on.input={playback.skip_to(value)}
+    <Slider
+      label="Throws woven"
+      least={0}
+      most={throws_in_gorge}
+      amount={playback.done}
+      on.move={playback.skip_to(value)}
     />
     <span class="count">"{playback.done} of {throws_in_gorge}"</span>
     <select aria-label="Tempo" value={playback.tempo} on.change={playback.set_tempo(value)}>

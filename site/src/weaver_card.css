@@ -17,8 +17,8 @@
 label { color: inherit; font: inherit }
 
 .dial { grid-template-columns: 2.2rem minmax(0, 1fr) 1rem; align-items: center; gap: 5px }
-.dial > * { grid-area: auto }
-.dial input { width: 100%; height: 24px; min-height: 0; margin: 0 }
+.dial > :global(*) { grid-area: auto }
+.dial :global(input) { width: 100%; height: 24px; min-height: 0; margin: 0 }
 .dial span { color: var(--foreground); font-variant-numeric: tabular-nums; text-align: end }
 .lob { padding-block: 3px }
 

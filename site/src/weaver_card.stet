@@ -1,5 +1,6 @@
 // One weaver's settings.
 import ./design { Habit, least_stroll, most_slack, most_stroll }
+import ./slider { Slider }
 import ./studio
 import ./weavers { Weaver }
 
@@ -52,22 +53,16 @@ pub view WeaverCard(weaver: Weaver) {
   </div>
 }
 
-// A browser sends no change event for a drag that's cut short, nor for the move that next puts the
-// slider back. So a step also ends whenever the slider is let go.
 view Dial(title: Str, label: Str, least: Int, most: Int, amount: Int, on.move: Int) {
   <label class="dial">
     {title}
-    <input
-      type="range"
-      aria-label={label}
-      min={least}
-      max={most}
-      value={amount}
-      on.input={on.move(value)}
-      on.change={studio.settle()}
-      on.pointerup={studio.settle()}
-      on.pointercancel={studio.settle()}
-      on.keyup={studio.settle()}
+    <Slider
+      label={label}
+      least={least}
+      most={most}
+      amount={amount}
+      on.move={on.move(value)}
+      on.finish={studio.settle()}
     />
     <span>"{amount}"</span>
   </label>
