@@ -323,3 +323,33 @@ test "nothing that's pressed or typed at random among the dyes breaks the page" 
   set_time_limit(120s)
   open_under("Dyes", 8).run_random_steps(40)
 }
+
+test "Ctrl+Z in a field goes back through the changes in order, even before Enter" {
+  held = each("ctrl", "meta")
+  tab = open_under("Dyes", 0)
+  enter(tab, "Dye 1", "#112233")
+  tab.click("Use 3 dyes")
+  tab.type("Dye 2", "#445566")
+  for (keys, wanted) in [
+    ("z", "#112233 #e9a114 3 Your own"),
+    ("z", "#112233 #e9a114 6 Your own"),
+    ("z", "#222a80 #e9a114 6 Market day"),
+    ("shift+z", "#112233 #e9a114 6 Your own"),
+    ("shift+z", "#112233 #e9a114 3 Your own"),
+    ("shift+z", "#112233 #445566 3 Your own"),
+  ] {
+    tab.press("{held}+{keys}")
+    expect "{tab.value("Dye 1")} {tab.value("Dye 2")} {in_use(tab)} {palette_name(tab)}" == wanted
+    expect tab.is_focused("Dye 2")
+  }
+}
+
+test "the first Ctrl+Z only clears a refused or incomplete entry, and the second undoes" {
+  tab = open_under("Dyes", 0)
+  tab.click("Use 3 dyes")
+  if each(true, false) { enter(tab, "Dye 2", "#3049b8") } else { tab.type("Dye 2", "#30") }
+  tab.press("ctrl+z")
+  expect fields(tab) == market and refusal_at(tab, "Dye 2") == "" and in_use(tab) == "3"
+  tab.press("ctrl+z")
+  expect fields(tab) == market and in_use(tab) == "6" and tab.is_focused("Dye 2")
+}
