@@ -1,3 +1,4 @@
+import random
 import test_tabs { BrowserTab, css, open_blank_tab, role }
 import ./helpers {
   export, indigo_eye, lowest_eye, on_page, open_at, open_under, thread, watchers_link,
@@ -352,4 +353,71 @@ test "the first Ctrl+Z only clears a refused or incomplete entry, and the second
   expect fields(tab) == market and refusal_at(tab, "Dye 2") == "" and in_use(tab) == "3"
   tab.press("ctrl+z")
   expect fields(tab) == market and in_use(tab) == "6" and tab.is_focused("Dye 2")
+}
+
+data Mix { first_dyes: List<Text>, in_use: Int }
+
+// Every mix that has been made and not replaced, in order. `at` is the one that's shown.
+data Timeline { mixes: List<Mix>, at: Int = 0 }
+
+fn Timeline.now(self) -> Mix { @mixes[@at] }
+
+fn Timeline.add(edit self, mix: Mix) {
+  @at += 1
+  @mixes.truncate(@at)
+  @mixes.push(mix)
+}
+
+test "whatever is typed, the keys in a field go only through one's own changes, in order" {
+  set_time_limit(120s)
+  var rng = random.new(each(1, 2, 3))
+  var timeline = Timeline { mixes: [Mix { first_dyes: ["#222a80", "#e9a114"], in_use: 6 }] }
+  tab = open_under("Dyes", 0)
+  for round in 10..22 {
+    if rng.below(3) == 0 {
+      timeline.add(Mix { ..timeline.now(), in_use: 9 - timeline.now().in_use })
+      tab.click("Use {timeline.now().in_use} dyes")
+    }
+
+    vat = rng.below(2)
+    (field, kind) = ("Dye {vat + 1}", rng.below(4))
+    var mix = timeline.now()
+    tab.type(field, match kind {
+      0 => "#30"
+      1 => mix.first_dyes[1 - vat]
+      else => "#1122{round}"
+    })
+
+    if rng.below(2) == 0 { tab.press("enter") }
+    if kind < 2 {
+      tab.press("ctrl+z")
+    } else {
+      mix.first_dyes[vat] = "#1122{round}"
+      timeline.add(mix)
+    }
+
+    for _ in 0..rng.below(5) {
+      is_redo = rng.below(3) == 0
+      tab.press(if is_redo { "ctrl+shift+z" } else { "ctrl+z" })
+      timeline.at = (timeline.at + (if is_redo { 1 } else { -1 })).clamp(0, timeline.mixes.size - 1)
+      expect_shown(tab, timeline)
+      expect tab.is_focused(field)
+    }
+
+    expect_shown(tab, timeline)
+  }
+}
+
+fn expect_shown(tab: BrowserTab, timeline: Timeline) {
+  mix = timeline.now()
+  for control in ["", " picker"] {
+    expect [1, 2].map(dye => tab.value("Dye {dye}{control}")) == mix.first_dyes
+  }
+
+  expect in_use(tab) == "{mix.in_use}" and tab.count(css(".refusal:not(:empty)")) == 0
+  is_market = mix == timeline.mixes[0]
+  expect tab.address()
+    .contains(if is_market { "market" } else { mix.first_dyes.join(".").replace("#", "") })
+  expect tab.is_enabled("Undo") == (timeline.at > 0)
+  expect tab.is_enabled("Redo") == (timeline.at < timeline.mixes.size - 1)
 }
