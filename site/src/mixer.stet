@@ -1,5 +1,7 @@
 // How many dyes are in use, and the palette's eight colors, each with a picker and a field.
+import browser
 import icons { Icon }
+import widgets/shortcuts
 import ./color { Color }
 import ./dye { RingSize }
 import ./palettes { Pot, least_ink_contrast, matching_neighbors, pots }
@@ -128,13 +130,33 @@ view PotRow(number: Int, pot: Pot) {
     studio.settle()
   }
 
-  // The page's shortcuts leave these keys to a text field, which has no use for them between
-  // entries.
+  fn undo() {
+    is_bad_entry =
+      @typed is some(text) and (Color.parse(text.trim()) is none or not @refusal.is_empty())
+    forget_entry()
+    if not is_bad_entry { studio.undo() }
+  }
+
+  // The page's shortcuts leave these keys to a text field. The browser must never have them, since
+  // its own history knows only of typing, and would take that back out of order.
   fn press(event: KeyEvent) {
-    if event.key == "Enter" { finish_typing() }
-    if @typed is none and (event.ctrl or event.meta) and event.key is "z" | "Z" {
-      event.prevent_default()
-      if event.shift { studio.redo() } else { studio.undo() }
+    match shortcuts.keys_of(event) else "" {
+      "mod+z" => undo()
+      "mod+shift+z" => studio.redo()
+      else => {
+        if event.key == "Enter" { finish_typing() }
+        return
+      }
+    }
+
+    event.prevent_default()
+  }
+
+  // The browser's menus reach that history too.
+  fn intercept(event: browser.Event?) {
+    if event?.as<InputEvent>() is some(input) and input.input_type == "historyUndo" {
+      input.prevent_default()
+      undo()
     }
   }
 
@@ -160,6 +182,7 @@ view PotRow(number: Int, pot: Pot) {
       value={@typed else @hex}
       on.input={type_in(value)}
       on.keydown={press(event)}
+      on.beforeinput={intercept(browser.event_of(event.handle))}
       on.change={finish_typing()}
       on.blur={finish_typing()}
     />
