@@ -1,5 +1,5 @@
 import test_tabs { BrowserTab, becomes_true, css, open_blank_tab, open_tab, wait }
-import ./helpers { open_at, thread }
+import ./helpers { open_at, open_by_touch, thread }
 
 with test_tabs
 
@@ -86,6 +86,43 @@ test "on a phone, the page fits and a finger can pick up the thread" {
   tab.finger_down(css(".weaving"), 360.0, 248.0)
   tab.finger_up()
   expect tab.texts(css(".caption")) == ["Throw 1, from Ama to Kofi"]
+}
+
+test "in a small window, the tempo, the slider, a whole card and the download are all there" {
+  set_time_limit(120s)
+  (width, height, by_touch) =
+    each((667, 375, true), (740, 360, true), (568, 320, true), (640, 360, false), (320, 180, false))
+  tab = if by_touch { open_by_touch(width, height) } else { open_at(0) }
+  tab.resize(width, height)
+  (bar, tempo) = (tab.bounding_box(css(".transport")), tab.bounding_box("Tempo"))
+  expect tab.value("Tempo") == "steady" and tempo.width > 80.0
+  expect bar.x <= tempo.x and tempo.x + tempo.width <= bar.x + bar.width
+
+  track = tab.bounding_box("Throws woven").width
+  expect track >= 72.0
+  if by_touch {
+    tab.finger_down("Throws woven", 8.0, 12.0)
+    tab.finger_move("Throws woven", track, 12.0)
+    tab.finger_up()
+  } else {
+    tab.point_at("Throws woven", 8.0, 12.0)
+    tab.pointer_down()
+    tab.point_at("Throws woven", track - 1.0, 12.0)
+    tab.pointer_up()
+  }
+
+  expect tab.value("Throws woven") == "72" and tab.is_disabled("One throw")
+
+  // A pointer has to be able to reach both ends of the card, with no scrolling in between.
+  card = css(".weaver:last-child")
+  tab.press_in("Sefu lobs it high", "shift")
+  tab.hover("Sefu throws to")
+  box = tab.bounding_box(card)
+  for y in [1.0, box.height - 1.0] { tab.point_at(card, 20.0, y) }
+  expect tab.bounding_box(card) == box and 0.0 <= box.y and box.y + box.height <= F64(height)
+
+  for button in ["Export", "Download SVG"] { tab.click(button) }
+  expect tab.downloads().size == 1
 }
 
 test "nothing that's pressed at random breaks the page" {
