@@ -1,0 +1,75 @@
+#!/usr/bin/env python3
+"""Tries every control in windows of many sizes, which is too many steps for a page test."""
+import unittest
+from itertools import product
+
+from support.browser import BrowserTest, wait_for
+
+# These include both sides of each size at which the layout changes.
+WIDTHS = 320, 360, 432, 433, 480, 552, 553, 568, 600, 664, 665, 740, 832, 833, 961, 1280
+HEIGHTS = 180, 240, 272, 273, 320, 384, 385, 420, 480, 481, 540, 640, 844
+
+TAUT = "?cloth=ama.10.0-kofi.10.0-bisi.10.0-tunde.10.0-nia.10.0-sefu.10.0-2-market"
+
+# Lists what's wrong with the controls in some part of the page.
+FAULTS = """part => {
+  const faults = []
+  const all = selector => [...document.querySelectorAll(`:is(${part}) :is(${selector})`)]
+    .filter(it => it.checkVisibility())
+  const name = it => it.ariaLabel ?? (it.id || it.textContent)
+  const shows = (it, inset) => {
+    const { x, y, width, height } = it.getBoundingClientRect()
+    const across = [x + inset, x + width - inset].map(at => [at, y + height / 2])
+    const down = [y + inset, y + height - inset].map(at => [x + width / 2, at])
+    return [...across, ...down].every(at => it.contains(document.elementFromPoint(...at)))
+  }
+  const canShow = (it, inset) => ["center", "end", "start"].some(block => {
+    it.scrollIntoView({ block })
+    return shows(it, inset)
+  })
+
+  for (const it of all("button, input, select"))
+    if (!canShow(it, 2)) faults.push(`${name(it)} can't be reached`)
+  for (const it of all(".weaver"))
+    if (!canShow(it, 1)) faults.push(`${name(it)}'s card is never all in view`)
+  for (const it of all("input[type=range]"))
+    if (it.offsetWidth < 72) faults.push(`${name(it)} is ${it.offsetWidth} wide`)
+  for (const it of all("[aria-label=Tempo]"))
+    if (it.offsetWidth < 80) faults.push("the tempo can't be read")
+  for (const it of all(".gorge"))
+    if (it.offsetHeight < 72) faults.push("the canyon is a slit")
+  for (const it of [document.documentElement, ...all(".transport, aside, .weaver, footer, .row")])
+    if (it.scrollWidth > it.clientWidth) faults.push(`${it.className || it.tagName} spills sideways`)
+  return faults
+}"""
+
+
+class Windows(BrowserTest):
+    def expect_no_faults(self, part):
+        faults = []
+        for width, height in product(WIDTHS, HEIGHTS):
+            self.send("Emulation.setDeviceMetricsOverride",
+                      width=width, height=height, deviceScaleFactor=1, mobile=False)
+            faults += [f"{width} × {height}: {it}" for it in self.call(FAULTS, part)]
+        self.assertFalse(faults[:12], f"{len(faults)} in all")
+
+    def try_every_control(self):
+        self.open_site(TAUT)
+        self.click("Back to the start")
+        self.expect_no_faults("main")
+        for topic in "Dyes", "Fillings", "Repeat":
+            self.click(topic)
+            self.expect_no_faults("[role=tabpanel]")
+        self.click("Export")
+        wait_for("the dialog", lambda: self.call("() => document.querySelector('dialog')?.open"))
+        self.expect_no_faults("dialog")
+
+    def test_with_a_mouse(self):
+        self.try_every_control()
+
+    def test_by_touch(self):
+        self.send("Emulation.setTouchEmulationEnabled", enabled=True)
+        self.try_every_control()
+
+
+unittest.main()
