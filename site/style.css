@@ -21,3 +21,7 @@ svg { stroke-linecap: round; stroke-linejoin: round }
 
 /* They keep clear of the buttons and the tally. */
 .toasts { --toasts-inset: auto 1rem 6rem auto }
+
+@media (max-height: 17rem) {
+  .toasts { --toasts-inset: auto 1rem 3.5rem auto }
+}

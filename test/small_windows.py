@@ -56,6 +56,8 @@ class Windows(BrowserTest):
     def try_every_control(self):
         self.open_site(TAUT)
         self.click("Back to the start")
+        self.call("() => document.querySelector('.gorge').dispatchEvent(new WheelEvent('wheel', { bubbles: true }))")
+        wait_for("the button to keep up", lambda: self.call("() => document.querySelector('.notices button') != null"))
         self.expect_no_faults("main")
         for topic in "Dyes", "Fillings", "Repeat":
             self.click(topic)

@@ -115,14 +115,32 @@ test "in a small window, the tempo, the slider, a whole card and the download ar
 
   // A pointer has to be able to reach both ends of the card, with no scrolling in between.
   card = css(".weaver:last-child")
-  tab.press_in("Sefu lobs it high", "shift")
-  tab.hover("Sefu throws to")
+  tab.hover("Sefu's slack")
+  settings_top = max(tab.bounding_box(css("aside")).y, 0.0)
+  tab.scroll_by("Sefu's slack", 0.0, tab.bounding_box(card).y - settings_top - 4.0)
   box = tab.bounding_box(card)
   for y in [1.0, box.height - 1.0] { tab.point_at(card, 20.0, y) }
   expect tab.bounding_box(card) == box and 0.0 <= box.y and box.y + box.height <= F64(height)
 
   for button in ["Export", "Download SVG"] { tab.click(button) }
   expect tab.downloads().size == 1
+}
+
+test "where the page scrolls, the gorge keeps up with the shuttle, and the page stays where it is" {
+  set_time_limit(120s)
+  (width, height) = each((320, 180), (360, 420), (640, 200))
+  tab = open_at(6)
+  tab.resize(width, height)
+  tab.type("Tempo", "Hurry")
+  expect tab.bounding_box(css("header")).y == 0.0
+  tab.focus("Export")
+  scrolled = tab.bounding_box(css("header"))
+  tab.press("p")
+  wait(8s)
+  tab.press("p")
+  expect scrolled.y < 0.0 and tab.bounding_box(css("header")) == scrolled
+  expect tab.value("Throws woven") != "6"
+  expect tab.bounding_box(css("#lookout")).overlaps(tab.bounding_box(css(".gorge")))
 }
 
 test "nothing that's pressed at random breaks the page" {

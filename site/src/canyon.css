@@ -1,4 +1,4 @@
-.gorge, .notices { --drawing-width: min(100%, 94dvh); grid-area: 1 / 1 }
+.gorge, .notices { --drawing-width: min(100%, max(94dvh, 20rem)); grid-area: 1 / 1 }
 .gorge { overflow: hidden auto; background: #e4b27e; scrollbar-color: #8d4a38 #e4b27e }
 
 /* The land runs on past the drawing's sides, to fill a wide window. */

@@ -1,5 +1,7 @@
 // The scene, in two layers, so that the dyed cloth isn't painted again for each move of the
 // shuttle.
+import browser
+import page
 import ./cloth { Blooming, Marks, Printed }
 import ./figures { Names, Party, Pegs, Shuttle }
 import ./gorge
@@ -116,6 +118,16 @@ view Thread() {
   <g class="thread"><Marks marks={thread_marks(@path, studio.design.palette)}/></g>
 }
 
+// A small window's page scrolls too, and nobody should be dragged back up it from the settings.
+fn show_lookout() {
+  if window.scroll_y == 0.0 { return Window.scroll_into_view("lookout") }
+  scroller = document.query_selector(".gorge") else panic("there's no gorge")
+  frame = scroller.get_bounding_client_rect()
+  box = page.rect("#lookout") else panic("there's no lookout")
+  ways = [0.0, box.y - frame.top, box.y + box.height - frame.bottom]
+  scroller.scroll_by(0.0, ways.sorted()[1])
+}
+
 // An unseen box round the throw at hand, which is kept in view.
 view Lookout() {
   live depths = [0.0, 0.5, 1.0]
@@ -128,7 +140,7 @@ view Lookout() {
 
     loop {
       await next_draw()
-      Window.scroll_into_view("lookout")
+      show_lookout()
       await Window.wait_for(["resize"])
     }
   }

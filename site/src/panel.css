@@ -4,6 +4,7 @@ aside {
   display: grid;
   grid-template: max-content max-content 1fr max-content / minmax(0, 1fr);
   overflow-y: auto;
+  contain: size;
   scroll-padding-block: 3rem;
 }
 
@@ -21,7 +22,7 @@ h2 { margin: 0; font: 600 0.85rem var(--font-sans) }
 h2 small { margin-left: 8px; color: var(--muted-foreground); font-size: 0.75rem; font-weight: 400 }
 section p { margin: 0; color: var(--muted-foreground); font-size: 0.75rem }
 
-.weavers { display: grid; grid-template-columns: repeat(2, minmax(0, 1fr)); gap: 6px }
+.weavers { display: grid; grid-template-columns: repeat(auto-fit, minmax(max(9.75rem, 40%), 1fr)); gap: 6px }
 .route { margin: 0; color: var(--muted-foreground); font-size: 0.8rem; text-align: center }
 
 .setting { display: flex; flex-wrap: wrap; align-items: center; gap: 8px }
@@ -34,7 +35,8 @@ section > .setting { padding-top: 6px }
 
 .tally span { padding: 3px 10px; border-radius: 1rem; background: var(--card); font-size: 0.8rem }
 
-@media (max-width: 27rem) {
+/* The settings are narrow on a phone, and beside the canyon in a small window. */
+@media (max-width: 27rem), (34.5rem < width <= 41.5rem) and (orientation: landscape) {
   aside { --side: 8px }
   .tally { gap: 4px }
   .tally span { padding-inline: 7px }
@@ -44,4 +46,10 @@ section > .setting { padding-top: 6px }
 @media (max-height: 30rem) {
   .topics { position: static }
   aside { scroll-padding-top: 0 }
+}
+
+/* With no room to scroll by themselves, the settings scroll with the page. */
+@media (max-height: 17rem) {
+  aside { overflow-y: visible; contain: none }
+  .topic :global(*) { scroll-margin-bottom: 2.75rem }
 }

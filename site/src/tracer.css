@@ -15,3 +15,8 @@
   font-size: 0.8rem;
   text-align: center;
 }
+
+/* In so low a window, a hint would cover the canyon. A screen reader still has it. */
+@media (max-height: 17rem) {
+  .hint { position: absolute; opacity: 0 }
+}

@@ -86,7 +86,7 @@ fn tag_x(throw: Throw) -> Int {
 pub view Caption() {
   live is_bare = gorge.trail.throws.is_empty()
 
-  <p class="caption" role="status">
+  <p class="caption" class.hint={@held is none} role="status">
     if @held is some(spot) {
       throw = gorge.trail.throws[spot.number]
       "Throw {throw.number + 1}, from {throw.thrower.title} to {throw.catcher.title}"

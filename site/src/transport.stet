@@ -33,16 +33,18 @@ pub view Transport() {
         <Icon name={icons.fast_forward}/>
       </IconButton>
     </div>
-    <Slider
-      label="Throws woven"
-      least={0}
-      most={throws_in_gorge}
-      amount={playback.done}
-      on.move={playback.skip_to(value)}
-    />
-    <span class="count">"{playback.done} of {throws_in_gorge}"</span>
-    <select aria-label="Tempo" value={playback.tempo} on.change={playback.set_tempo(value)}>
-      for tempo in Tempo.all { <option value={tempo.name}>{tempo.title}</option> }
-    </select>
+    <div class="pace">
+      <Slider
+        label="Throws woven"
+        least={0}
+        most={throws_in_gorge}
+        amount={playback.done}
+        on.move={playback.skip_to(value)}
+      />
+      <span class="count">"{playback.done} of {throws_in_gorge}"</span>
+      <select aria-label="Tempo" value={playback.tempo} on.change={playback.set_tempo(value)}>
+        for tempo in Tempo.all { <option value={tempo.name}>{tempo.title}</option> }
+      </select>
+    </div>
   </div>
 }

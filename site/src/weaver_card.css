@@ -22,7 +22,7 @@ label { color: inherit; font: inherit }
 .dial span { color: var(--foreground); font-variant-numeric: tabular-nums; text-align: end }
 .lob { padding-block: 3px }
 
-@media (max-width: 27rem) {
+@media (max-width: 27rem), (34.5rem < width <= 41.5rem) and (orientation: landscape) {
   .who { gap: 4px }
   .who strong { font-size: 1rem }
 }
