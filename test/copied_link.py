@@ -1,0 +1,57 @@
+#!/usr/bin/env python3
+"""Copies links while the address lags, which it never does in a page test."""
+import time
+import unittest
+
+from support.browser import BrowserTest, wait_for
+
+KEY_CODES = {"ArrowLeft": 37, "ArrowRight": 39}
+
+
+class Link(BrowserTest):
+    def setUp(self):
+        super().setUp()
+        self.open_site()
+        self.send("Emulation.setFocusEmulationEnabled", enabled=True)
+        self.send("Browser.grantPermissions",
+                  permissions=["clipboardReadWrite", "clipboardSanitizedWrite"])
+        self.click("Back to the start")
+
+    def hold(self, slider, key, presses):
+        self.call("""label => document.querySelector(`[aria-label="${label}"]`).focus()""", slider)
+        for kind in ["keyDown"] * presses + ["keyUp"]:
+            self.send("Input.dispatchKeyEvent", type=kind, key=key,
+                      windowsVirtualKeyCode=KEY_CODES[key])
+
+    def copy(self):
+        self.call("() => navigator.clipboard.writeText('')")
+        self.click("Copy a link")
+        return wait_for("the link", lambda: self.call("() => navigator.clipboard.readText()"))
+
+    def shown(self):
+        """The weavers' settings, and the swatch that's marked."""
+        return wait_for("the settings", lambda: self.call("""async () => {
+          for (let frame = 0; frame < 2; frame++) await new Promise(requestAnimationFrame)
+          return [...document.querySelectorAll(".weaver :is(input, select), .pattern")]
+            .map(it => [it.value, it.checked, it.ariaPressed])
+        }"""))
+
+    def expect_to_weave(self, link, shown):
+        self.visit("about:blank", 1280, 720)
+        self.visit(link, 1280, 720)
+        self.assertTrue(self.shown() == shown, f"{link} is another cloth")
+
+    def test_a_surprise_just_after_a_burst_of_changes(self):
+        for held in ("Ama's slack", "ArrowLeft", 18), ("Nia's slack", "ArrowLeft", 20), \
+                ("Sefu's slack", "ArrowRight", 20):
+            self.hold(*held)
+            time.sleep(1)
+        time.sleep(2)
+        self.click("Surprise me")
+        time.sleep(0.3)
+        link = self.copy()
+        self.assertNotIn("?cloth=ama.10.0-kofi.14.12.lob", link)
+        self.expect_to_weave(link, self.shown())
+
+
+unittest.main()
