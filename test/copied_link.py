@@ -53,5 +53,28 @@ class Link(BrowserTest):
         self.assertNotIn("?cloth=ama.10.0-kofi.14.12.lob", link)
         self.expect_to_weave(link, self.shown())
 
+    def test_each_kind_of_change_however_far_the_address_lags(self):
+        self.call("() => { history.replaceState = () => {} }")
+        copies = []
+        for change in "Shoal", "slider", "Surprise me", "Undo", "Redo":
+            if change == "slider":
+                self.hold("Nia's stroll", "ArrowLeft", 1)
+            else:
+                self.click(change)
+            copies.append((self.copy(), self.shown()))
+        self.assertEqual(self.call("() => location.search"), "")
+        for link, shown in copies:
+            self.expect_to_weave(link, shown)
+
+    def test_a_second_copy_before_the_browser_has_answered_the_first(self):
+        self.call("""() => {
+          const write = navigator.clipboard.writeText.bind(navigator.clipboard)
+          navigator.clipboard.writeText = text => write(text).then(() => new Promise(() => {}))
+        }""")
+        for label in "Copy a link", "Shoal", "Copy a link":
+            self.click(label)
+            shown = self.shown()
+        self.expect_to_weave(self.call("() => navigator.clipboard.readText()"), shown)
+
 
 unittest.main()
