@@ -7,10 +7,11 @@ import ./icon_button { IconButton }
 import ./studio
 
 action copy_link() {
-  skip if running
+  restart if running
 
   studio.put_in_address()
-  if await Clipboard.write(window.location.href) {
+  here = window.location
+  if await Clipboard.write("{here.origin}{here.pathname}{studio.query()}") {
     toasts.show("Copied. That link weaves this same cloth.", kind: :success)
   } else {
     toasts.show("This browser wouldn't copy it. The link is in the address bar.", kind: :warning)

@@ -55,7 +55,10 @@ fn keep() {
   announce.stop()
 }
 
-pub fn put_in_address() { router.replace("?cloth={link.encode(@design)}") }
+pub fn query() -> Href { "?cloth={link.encode(@design)}" }
+
+// The address lags after a burst of changes, so never read the design back from it.
+pub fn put_in_address() { router.replace(query()) }
 
 pub fn undo() {
   settle()
