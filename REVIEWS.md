@@ -1,5 +1,7 @@
 # Reviews
 
+Each tells of the commit that it names. What's still so is in README.md, mostly under Limits.
+
 ## 2027-01-08, of b23fde0
 
 Two bugs, both in the controls. None was found in the cloth or the file. All was tried on the
