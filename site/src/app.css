@@ -15,7 +15,14 @@ h1 { margin: 0; font: 700 1.6rem/1.15 var(--font-heading) }
 h1 em { color: #f3b73c; font-weight: 400 }
 header p { margin: 4px 0 0; color: var(--muted-foreground); font-size: 0.85rem }
 
-.stage { grid-area: stage; display: grid; grid-template: minmax(0, 1fr) auto / minmax(0, 1fr); position: sticky; top: 0; height: 100dvh }
+.stage {
+  grid-area: stage;
+  display: grid;
+  grid-template: minmax(0, 1fr) auto / minmax(0, 1fr);
+  position: sticky;
+  top: 0;
+  height: 100dvh;
+}
 
 /* The tabs scroll away here, so they need no room. */
 @media (max-height: 30rem) {

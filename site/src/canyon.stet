@@ -124,6 +124,8 @@ fn show_lookout() {
   scroller = document.query_selector(".gorge") else panic("there's no gorge")
   frame = scroller.get_bounding_client_rect()
   box = page.rect("#lookout") else panic("there's no lookout")
+
+  // Of staying put, lining up the tops and lining up the bottoms, the middle one is just enough.
   ways = [0.0, box.y - frame.top, box.y + box.height - frame.bottom]
   scroller.scroll_by(0.0, ways.sorted()[1])
 }
