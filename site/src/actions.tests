@@ -1,5 +1,5 @@
 import test_tabs { css, open_tab, role, wait }
-import ./helpers { click_under, export, open_at, thread }
+import ./helpers { click_under, export, open_at, thread, watchers_link }
 
 with test_tabs
 
@@ -68,7 +68,7 @@ test "a drag that's interrupted, as by a phone call, is still there after a relo
 
 test "however each drag ends, it goes into the address, and is a step of its own" {
   set_time_limit(120s)
-  tab = open_at(0, address: "/?cloth={first_link.replace("ama.10.18", "ama.10.0")}")
+  tab = open_at(0, address: watchers_link.replace("ama.10.18", "ama.10.0"))
   for (slider, at_most) in [("Ama's stroll", "ama.20.0-"), ("Ama's slack", "ama.10.24-")] {
     for (first, second) in [(true, false), (false, true), (true, true), (false, false)] {
       // The second drag puts the slider back, which a browser may take for no change.
@@ -93,7 +93,7 @@ test "so does a key that puts a slider back after an interrupted drag" {
   tab.finger_move("Ama's stroll", 150.0, 12.0)
   tab.cancel_touch()
   tab.press_in("Ama's stroll", "home")
-  expect tab.address() == "/?cloth={first_link}"
+  expect tab.address() == watchers_link
 }
 
 test "N plays one throw, and P plays on" {
@@ -104,8 +104,6 @@ test "N plays one throw, and P plays on" {
   tab.press("p")
   expect tab.is_visible("Pause")
 }
-
-const first_link = "ama.10.18-kofi.14.12.lob-bisi.16.8-tunde.10.16.lob-nia.12.20-sefu.16.4-2-market"
 
 test "each kind of change goes into the address by itself, and so do its Undo and Redo" {
   (topic, control, typed, from, to) = each(
@@ -126,15 +124,15 @@ test "each kind of change goes into the address by itself, and so do its Undo an
   tab = open_at(0)
   tab.click(role(:tab, topic))
   if typed.is_empty() { tab.click(control) } else { tab.type(control, typed) }
-  expect tab.address() == "/?cloth={first_link.replace(from, to)}"
+  expect tab.address() == watchers_link.replace(from, to)
   tab.click("Undo")
-  expect tab.address() == "/?cloth={first_link}"
+  expect tab.address() == watchers_link
   tab.click("Redo")
-  expect tab.address() == "/?cloth={first_link.replace(from, to)}"
+  expect tab.address() == watchers_link.replace(from, to)
 }
 
 test "a copied link has the cloth that's shown, even if nothing was changed" {
   tab = open_at(0, address: each("/", "/?cloth=frayed"))
   tab.click("Copy a link")
-  expect (tab.copied() else "").ends_with("/?cloth={first_link}")
+  expect (tab.copied() else "").ends_with(watchers_link)
 }

@@ -1,5 +1,5 @@
-import test_tabs { BrowserTab, becomes_true, css, open_blank_tab, open_tab, wait }
-import ./helpers { open_at, open_by_touch, thread }
+import test_tabs { BrowserTab, becomes_true, css, open_tab, wait }
+import ./helpers { download, open_at, open_by_touch, thread }
 
 with test_tabs
 
@@ -76,10 +76,7 @@ test "a skip goes to the shuttle at once, even just after the thread was pointed
 }
 
 test "on a phone, the page fits and a finger can pick up the thread" {
-  tab = open_blank_tab()
-  tab.add_touch_screen()
-  tab.resize(360, 740)
-  tab.visit("/")
+  tab = open_by_touch(360, 740)
   tab.type("Throws woven", "1")
   expect not tab.overflows_horizontally(css("html"))
     and not tab.overflows_horizontally(css("aside"))
@@ -122,8 +119,7 @@ test "in a small window, the tempo, the slider, a whole card and the download ar
   for y in [1.0, box.height - 1.0] { tab.point_at(card, 20.0, y) }
   expect tab.bounding_box(card) == box and 0.0 <= box.y and box.y + box.height <= F64(height)
 
-  for button in ["Export", "Download SVG"] { tab.click(button) }
-  expect tab.downloads().size == 1
+  expect download(tab).name == "one-thread-strip.svg"
 }
 
 test "where the page scrolls, the gorge keeps up with the shuttle, and the page stays where it is" {

@@ -1,8 +1,7 @@
 import test_tabs { BrowserTab, css, wait }
 import ./design { Design, Habit }
 import ./dye { DyePlan }
-import ./helpers { export, mark_selector, open_at, taut }
-import ./link
+import ./helpers { design_of, export, mark_selector, open_at, taut }
 import ./print { patches }
 import ./svg_reader { number }
 import ./thread { throws }
@@ -13,7 +12,7 @@ with test_tabs
 const busy = "ama.13.7.lob-tunde.19.22-nia.11.15-kofi.17.0-bisi.15.19.lob-sefu.18.11-3-harmattan"
 
 test "every closed space hangs in its place in the gorge, with all its marks in order" {
-  design = link.decode(busy) else panic("that's no design")
+  design = design_of(busy)
   tab = open_at(10, address: "/?cloth={busy}")
   closed = patches(throws(design, 0, 10), DyePlan(design))
   expect tab.count(css(".gorge .patch")) == closed.size and closed.size > 10
@@ -71,7 +70,7 @@ test "the drawing is long enough for the whole thread, at the most extreme setti
 
 test "just the new spaces bloom, each through its own drop, as they'll be once they've settled" {
   cloth = each(busy, "{busy}-spots.veins.plain")
-  design = link.decode(cloth) else panic("that's no design")
+  design = design_of(cloth)
   before = patches(throws(design, 0, 9), DyePlan(design))
   fresh = patches(throws(design, 0, 10), DyePlan(design)).filter(patch => not before.has(patch))
   tab = open_at(9, address: "/?cloth={cloth}")

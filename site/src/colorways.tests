@@ -1,14 +1,14 @@
 // Chosen colors and fillings together, from the page to the link and the file.
 import test_tabs { BrowserTab, css, role }
 import ./helpers {
-  lowest_eye, open_at, open_under, selector, thread, watchers_link, watchers_patches,
+  download, export, lowest_eye, open_at, open_under, own_colors, selector, thread, watchers_link,
+  watchers_patches,
 }
 import ./room { room_at, roomiest_point }
 import ./svg_reader { read_picture }
 
 with test_tabs
 
-const own_colors = "222a80.0b5d3b.3049b8.f2247f.222a80.f6cf6e.100f35.f3e7cd"
 const own_fillings = "veins.plain.iris"
 
 fn choose_fillings(tab: BrowserTab) {
@@ -62,12 +62,8 @@ test "a colorway is in the preview and in both files, and its link gives the sam
   expect tab.address() == watchers_link.replace("market", "{own_colors}-{own_fillings}")
   friend = open_at(0, address: tab.address())
   layout = each("Strips", "Mirrored")
-  for either in [friend, tab] {
-    for button in ["Export", layout, "Download SVG"] { either.click(button) }
-  }
-
-  text = tab.downloads().last()?.text() else panic("nothing was downloaded")
-  expect friend.downloads()[0].text() == text
+  text = download(tab, layout: layout).text()
+  expect export(friend, layout: layout) == text
   file = read_picture(text)
   expect (file.ground.color, file.ground.dot_color) == ("#f3e7cd", "#3049b8")
   expect file.paths[file.paths.size - 2].stroke == "#100f35"

@@ -1,6 +1,6 @@
 import test_tabs { css, role }
 import ./design { Design }
-import ./helpers { click_under, export, harmattan, link_to, on_page, open_at }
+import ./helpers { click_under, download, export, harmattan, link_to, on_page, open_at }
 import ./patterns { first_design }
 import ./svg_reader { Area, read_picture }
 
@@ -19,8 +19,7 @@ test "the same settings give the same file, however they were reached" {
 
 test "the file has the marks that hang in the gorge, and those of the preview" {
   tab = open_at(48)
-  file = export(tab)
-  tab.click("Export")
+  file = download(tab).text()
   groups = file.split_text(`<g transform="translate(0 `).list()[1..]
   expect groups.size == tab.count(css(".yardage .patch")) and groups.size > 10
   for group in groups {
@@ -36,12 +35,10 @@ test "the tile is the size that the dialog says" {
   (rounds, height) = each((2, 480), (3, 720), (4, 960))
   tab = open_at(0)
   click_under(tab, "Repeat", "{rounds} rounds")
-  tab.click("Export")
-  tab.click(choice)
+  file = download(tab, layout: choice)
   expect tab.has_text(css("dialog"), "one tile of {width} × {height},")
-  tab.click("Download SVG")
-  expect tab.downloads().map(file => file.name) == ["one-thread-{name}.svg"]
-  expect read_picture(tab.downloads()[0].text()).frame == Area { right: width, bottom: height }
+  expect file.name == "one-thread-{name}.svg"
+  expect read_picture(file.text()).frame == Area { right: width, bottom: height }
   tab.press("escape")
   expect tab.count(css("dialog")) == 0
 }
@@ -60,9 +57,8 @@ test "a tile of several repeats is the size that the dialog says, and the page s
   tab = open_at(0, address: link_to(Design { ..first_design, rounds, palette: harmattan(dyes) }))
   tab.click(role(:tab, "Repeat"))
   expect tab.has_text(role(:tabpanel), why) == (repeats > 1)
-  tab.click("Export")
+  file = download(tab)
   expect tab.has_text(css("dialog"), "one tile of 800 × {height},")
   expect tab.has_text(css("dialog"), why) == (repeats > 1)
-  tab.click("Download SVG")
-  expect read_picture(tab.downloads()[0].text()).frame == Area { right: 800, bottom: height }
+  expect read_picture(file.text()).frame == Area { right: 800, bottom: height }
 }

@@ -1,4 +1,4 @@
-import test_tabs { BrowserTab, css, open_blank_tab, open_tab, role }
+import test_tabs { BrowserTab, TestFile, css, open_blank_tab, open_tab, role }
 import ./color { Color }
 import ./design { Design }
 import ./dye { DyePlan, RingSize }
@@ -12,14 +12,20 @@ import ./thread as laying
 // With no slack, the thread closes nothing.
 pub const taut = "/?cloth=ama.10.0-kofi.10.0-bisi.10.0-tunde.10.0-nia.10.0-sefu.10.0-2-market"
 
-pub const watchers_link =
-  "/?cloth=ama.10.18-kofi.14.12.lob-bisi.16.8-tunde.10.16.lob-nia.12.20-sefu.16.4-2-market"
+// Watchers' link, as far as its palette.
+pub const watchers = "ama.10.18-kofi.14.12.lob-bisi.16.8-tunde.10.16.lob-nia.12.20-sefu.16.4-2"
+pub const watchers_link = "/?cloth={watchers}-market"
+
+// Market day, with a green for dye 2 and a pale ground.
+pub const own_colors = "222a80.0b5d3b.3049b8.f2247f.222a80.f6cf6e.100f35.f3e7cd"
 
 // Its dyes all differ, so any number of them can be used.
 pub fn harmattan(in_use: RingSize) -> Palette {
   all = NamedPalette.harmattan.palette()
   Palette.of(all.dyes, in_use, all.ink, all.ground) else panic("it was refused")
 }
+
+pub fn design_of(cloth: Str) -> Design { link.decode(cloth) else panic("{cloth} was refused") }
 
 pub fn link_to(design: Design) -> Text { "/?cloth={link.encode(design)}" }
 
@@ -60,11 +66,21 @@ pub fn click_under(tab: BrowserTab, topic: Str, button: Str) {
   tab.click(role(:tab, "Weavers"))
 }
 
-pub fn export(tab: BrowserTab) -> Text {
+// Downloads a layout, or else the one that's chosen already, and leaves the dialog open.
+pub fn download(tab: BrowserTab, layout: Str? = none) -> TestFile {
+  before = tab.downloads().size
   tab.click("Export")
+  if layout is some(title) { tab.click(title) }
   tab.click("Download SVG")
+  [file] = tab.downloads()[before..] else panic("there isn't just one new file")
+  file
+}
+
+// The same, but closes the dialog, and returns just the file's text.
+pub fn export(tab: BrowserTab, layout: Str? = none) -> Text {
+  file = download(tab, layout: layout)
   tab.click("Close")
-  tab.downloads().last()?.text() else panic("nothing was downloaded")
+  file.text()
 }
 
 // The page writes a color's opacity after it, and the file doesn't.

@@ -1,3 +1,5 @@
+import ./helpers { design_of, own_colors, watchers }
+
 test "every design comes back from its link" (
   habits: [Habit; 6],
   rounds: Rounds,
@@ -34,7 +36,7 @@ test "each of the twelve routes is read as it's written" {
       for second in Weaver.ama.partners().filter(it => it != first) {
         third = Weaver.ama.partners().filter(it => it != first and it != second)[0]
         names = ["ama", first.name, west[0], second.name, west[1], third.name]
-        design = decode("{names.join(".10.0-")}.10.0-2-market") else panic("it was refused")
+        design = design_of("{names.join(".10.0-")}.10.0-2-market")
         expect design.route.turns.map(weaver => weaver.name).join(" ") == names.join(" ")
         routes += 1
       }
@@ -49,17 +51,14 @@ test "every notch of the sliders is read, and goes to the weaver who's named" {
   for stroll in 10..=20 {
     for slack in 0..=24 {
       turns = "ama.10.0-sefu.{stroll}.{slack}{ending}-bisi.10.0-tunde.10.0-nia.10.0-kofi.10.0"
-      design = decode("{turns}-4-vat") else panic("it was refused")
+      design = design_of("{turns}-4-vat")
       expect design.habit(:sefu) == Habit { stroll, slack, lobs }
     }
   }
 }
 
-const watchers = "ama.10.18-kofi.14.12.lob-bisi.16.8-tunde.10.16.lob-nia.12.20-sefu.16.4-2"
-const own_colors = "222a80.0b5d3b.3049b8.f2247f.222a80.f6cf6e.100f35.f3e7cd"
-
 test "a palette with no name is read as its dyes, its ink and its ground" {
-  palette = decode("{watchers}-{own_colors}")?.palette else panic("it was refused")
+  palette = design_of("{watchers}-{own_colors}").palette
   expect [palette.color(1), palette.color(5), palette.ink, palette.ground].map(it => it.hex())
     == ["#0b5d3b", "#f6cf6e", "#100f35", "#f3e7cd"]
 }
@@ -79,7 +78,7 @@ test "a link is refused if its colors would be, or if they're damaged" {
 
 test "fewer dyes are a number before the colors, and the unused ones may match" {
   text = "{watchers}-3.222a80.0b5d3b.3049b8.3049b8.222a80.222a80.100f35.f3e7cd"
-  design = decode(text) else panic("it was refused")
+  design = design_of(text)
   expect design.palette.in_use == 3 and design.palette.dyes[5].hex() == "#222a80"
 }
 
@@ -91,7 +90,7 @@ test "a link is refused if its number of dyes would be, or is spelled another wa
 
 test "each choice of fillings has a link, and the first ones add nothing to it" {
   plainest = "{watchers}-{each("market", own_colors)}"
-  var design = decode(plainest) else panic("it was refused")
+  var design = design_of(plainest)
   [eyes, scales, leaves] =
     [each(0..4), each(0..4), each(0..4)].map(at => Filling.all[at]) else panic("there are three")
   design.fillings.chosen = [eyes, scales, leaves]

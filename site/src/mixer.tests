@@ -1,7 +1,8 @@
 import random
-import test_tabs { BrowserTab, css, open_blank_tab, role }
+import test_tabs { BrowserTab, css, role }
 import ./helpers {
-  export, indigo_eye, lowest_eye, on_page, open_at, open_under, thread, watchers_link,
+  export, indigo_eye, lowest_eye, on_page, open_at, open_by_touch, open_under, thread,
+  watchers_link,
 }
 import ./svg_reader { read_picture }
 
@@ -198,13 +199,9 @@ test "three dyes recolor the canyon in its place, and no others are exported" {
   expect in_use(tab) == "3" and unused(tab) == ["Dye 4", "Dye 5", "Dye 6"]
   expect fields(tab) == market and palette_name(tab) == "Your own"
   expect tab.texts(css(".count")) == ["72 of 72"] and thread(tab) == before
-  tab.click("Export")
   for layout in ["Strips", "Mirrored"] {
-    for button in [layout, "Download SVG"] { tab.click(button) }
+    expect colors_in(export(tab, layout: layout)) == "#100f35 #222a80 #3049b8 #e9a114 #fbf0d9"
   }
-
-  expect tab.downloads().map(file => colors_in(file.text()))
-    == List.filled(2, Text("#100f35 #222a80 #3049b8 #e9a114 #fbf0d9"))
 }
 
 test "going back to six brings back the palette's name and its link, and is one step" {
@@ -301,11 +298,7 @@ test "a link whose last dye in use matches its first is frayed" {
 test "on a phone, the cloth is in view beside each color, even with a keyboard's room taken" {
   set_time_limit(120s)
   height = each(740, 420)
-  tab = open_blank_tab()
-  tab.add_touch_screen()
-  tab.set_frame_rate(10)
-  tab.resize(360, 740)
-  tab.visit("/")
+  tab = open_by_touch(360, 740)
   tab.type("Throws woven", "6")
   tab.click(role(:tab, "Dyes"))
   tab.resize(360, height)

@@ -1,8 +1,7 @@
 // The names and tags in the canyon, as a browser lays them out.
 import test_tabs { BoundingBox, BrowserTab, css, wait }
 import ./design { Design }
-import ./helpers { open_at, taut }
-import ./link
+import ./helpers { link_to, open_at, taut }
 
 with test_tabs
 
@@ -58,7 +57,7 @@ type Woven = Int where 6 <= it < 72
 
 test "nothing covers a name or a tag, wherever the weavers stand" (design: Design, throws: Woven) {
   set_time_limit(120s)
-  tab = open_at(throws, address: "/?cloth={link.encode(design)}")
+  tab = open_at(throws, address: link_to(design))
   tab.click("One throw")
   for _ in 0..4 {
     expect tab.texts(css(".weaving text")) == everyone

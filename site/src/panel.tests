@@ -1,6 +1,6 @@
 import test_tabs { BoundingBox, BrowserTab, css, open_tab, role }
 import ./helpers {
-  click_under, export, on_page, open_at, open_by_touch, open_under, thread, watchers_link,
+  click_under, export, on_page, open_at, open_by_touch, open_under, taut, thread, watchers_link,
 }
 import ./weavers { Weaver }
 
@@ -38,8 +38,7 @@ test "other dyes color the same thread" {
 }
 
 test "one weaver's slack opens a new family of shapes, all down the gorge" {
-  taut = "ama.10.0-kofi.10.0-bisi.10.0-tunde.10.0-nia.10.0-sefu.10.0-3-market"
-  tab = open_at(72, address: "/?cloth={taut}")
+  tab = open_at(72, address: taut.replace("-2-", "-3-"))
   expect tab.texts(css(".tally span")) == ["0 eyes", "0 scales", "0 leaves"]
   expect tab.count(css(".dyed .patch")) == 0
 

@@ -1,6 +1,5 @@
 import ./dye { DyePlan }
-import ./helpers { harmattan, written }
-import ./link
+import ./helpers { design_of, harmattan, written }
 import ./paths { thread_path }
 import ./patterns { first_design }
 import ./plain_dye { counted_vat, rounds_a_tile }
@@ -212,7 +211,7 @@ test "they do with each number of dyes, and each length of repeat" {
 
 test "they do where the seam passes just inside the tip of a space" {
   turns = "ama.10.0-kofi.10.0-nia.18.14-sefu.14.0-bisi.10.0-tunde.10.0"
-  expect_no_seam(link.decode("{turns}-4-vat") else panic("that's no design"), :mirrored)
+  expect_no_seam(design_of("{turns}-4-vat"), :mirrored)
 }
 
 fn expect_no_seam(design: Design, layout: Layout) {
@@ -241,7 +240,7 @@ fn expect_no_seam(design: Design, layout: Layout) {
 
 test "a cloth that's the same in every round doesn't show where its repeats join" {
   cowries = "ama.10.14-kofi.10.14.lob-bisi.10.14-tunde.10.14.lob-nia.10.14-sefu.10.14.lob-2-vat"
-  design = link.decode(cowries) else panic("that's no design")
+  design = design_of(cowries)
   coats = coats_in(read_picture(tile_svg(design, :strip)).paths)
   for x in 3..720 by 97 {
     // Just below each throw, one space's slipped dye overlaps the next space.

@@ -1,5 +1,5 @@
 import ./design { Design, Habit }
-import ./link
+import ./helpers { design_of }
 import ./patterns { first_design }
 import ./thread { throws }
 
@@ -44,7 +44,7 @@ test "a pointer goes round the pegs, through every throw in order" {
 
 test "it does where a throw goes back right beside the one before" {
   surprise = "ama.18.17.lob-sefu.13.15-nia.15.14-kofi.20.8.lob-bisi.10.5-tunde.19.7-4-market"
-  design = link.decode(surprise) else panic("that's no design")
+  design = design_of(surprise)
   expect visits(Trail { throws: throws(design, 0, 30) }) == in_order
 }
 

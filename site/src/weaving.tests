@@ -1,6 +1,6 @@
 import ./design { Design }
 import ./dye { DyePlan }
-import ./link
+import ./helpers { design_of }
 import ./paths { along }
 import ./patterns { first_design }
 import ./print { patches }
@@ -57,5 +57,5 @@ test "that holds when it slips between two columns, and so is no side of the spa
     ("ama.10.21.lob-kofi.18.20-bisi.19.14-tunde.14.22-nia.11.13-sefu.14.15-2-hibiscus", 18),
     ("ama.15.14.lob-sefu.12.18-nia.12.16.lob-tunde.17.22-bisi.15.16-kofi.19.15-4-market", 12),
   )
-  expect_every_change_blooms(link.decode(saved) else panic("that's no design"), number)
+  expect_every_change_blooms(design_of(saved), number)
 }

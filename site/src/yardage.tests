@@ -1,6 +1,6 @@
 // The preview is drawn by views and the file by text, so these hold the one to the other.
 import test_tabs { BrowserTab, css }
-import ./helpers { on_page, open_at, selector }
+import ./helpers { download, on_page, open_at, selector }
 import ./svg_reader { Picture, read_picture }
 
 with test_tabs
@@ -11,10 +11,7 @@ const hibiscus = "086559.f2247f.222a80.ffb3c7.8c0f4d.e9b21c.0a1c2b.0a1c2b"
 fn preview(layout: Str, ending: Str = "3-hibiscus") -> (BrowserTab, Picture) {
   turns = "ama.12.18-kofi.10.9.lob-bisi.10.0-tunde.14.2-nia.10.0-sefu.10.0"
   tab = open_at(0, address: "/?cloth={turns}-{ending}")
-  tab.click("Export")
-  tab.click(layout)
-  tab.click("Download SVG")
-  (tab, read_picture(tab.downloads()[0].text()))
+  (tab, read_picture(download(tab, layout: layout).text()))
 }
 
 fn has_one(tab: BrowserTab, part: Str) -> Bool { tab.count(css(".yardage {part}")) == 1 }
