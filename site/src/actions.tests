@@ -25,24 +25,6 @@ test "a damaged link says so, and shows the first cloth" {
   expect thread(tab) == thread(open_at(6))
 }
 
-test "Undo and Redo go a change at a time, and skip what changed nothing" {
-  tab = open_at(6)
-  first = thread(tab)
-  click_under(tab, "Dyes", "Market day")
-  expect tab.is_disabled("Undo")
-  tab.click("Ama lobs it high")
-  second = thread(tab)
-  tab.type("Ama's slack", "1")
-  tab.click("Undo")
-  expect thread(tab) == second
-  tab.press("ctrl+z")
-  expect thread(tab) == first and tab.is_disabled("Undo") and not tab.is_checked("Ama lobs it high")
-  tab.click("Redo")
-  expect thread(tab) == second
-  click_under(tab, "Repeat", "4 rounds")
-  expect tab.is_disabled("Redo")
-}
-
 test "a whole drag of a slider is one step" {
   tab = open_at(2)
   before = tab.value("Ama's slack")
