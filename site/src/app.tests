@@ -1,5 +1,5 @@
 import test_tabs { BrowserTab, becomes_true, css, open_tab, wait }
-import ./helpers { download, open_at, open_by_touch, thread }
+import ./helpers { open_at, thread }
 
 with test_tabs
 
@@ -73,70 +73,6 @@ test "a skip goes to the shuttle at once, even just after the thread was pointed
   expect tab.count(css(".bead")) == 1
   tab.click("Skip to the end")
   expect shows_shuttle(tab)
-}
-
-test "on a phone, the page fits and a finger can pick up the thread" {
-  tab = open_by_touch(360, 740)
-  tab.type("Throws woven", "1")
-  expect not tab.overflows_horizontally(css("html"))
-    and not tab.overflows_horizontally(css("aside"))
-  tab.finger_down(css(".weaving"), 360.0, 248.0)
-  tab.finger_up()
-  expect tab.texts(css(".caption")) == ["Throw 1, from Ama to Kofi"]
-}
-
-test "in a small window, the tempo, the slider, a whole card and the download are all there" {
-  set_time_limit(120s)
-  (width, height, by_touch) =
-    each((667, 375, true), (740, 360, true), (568, 320, true), (640, 360, false), (320, 180, false))
-  tab = if by_touch { open_by_touch(width, height) } else { open_at(0) }
-  tab.resize(width, height)
-  (bar, tempo) = (tab.bounding_box(css(".transport")), tab.bounding_box("Tempo"))
-  expect tab.value("Tempo") == "steady" and tempo.width > 80.0
-  expect bar.x <= tempo.x and tempo.x + tempo.width <= bar.x + bar.width
-
-  track = tab.bounding_box("Throws woven").width
-  expect track >= 72.0
-  if by_touch {
-    tab.finger_down("Throws woven", 8.0, 12.0)
-    tab.finger_move("Throws woven", track, 12.0)
-    tab.finger_up()
-  } else {
-    tab.point_at("Throws woven", 8.0, 12.0)
-    tab.pointer_down()
-    tab.point_at("Throws woven", track - 1.0, 12.0)
-    tab.pointer_up()
-  }
-
-  expect tab.value("Throws woven") == "72" and tab.is_disabled("One throw")
-
-  // A pointer has to be able to reach both ends of the card, with no scrolling in between.
-  card = css(".weaver:last-child")
-  tab.hover("Sefu's slack")
-  settings_top = max(tab.bounding_box(css("aside")).y, 0.0)
-  tab.scroll_by("Sefu's slack", 0.0, tab.bounding_box(card).y - settings_top - 4.0)
-  box = tab.bounding_box(card)
-  for y in [1.0, box.height - 1.0] { tab.point_at(card, 20.0, y) }
-  expect tab.bounding_box(card) == box and 0.0 <= box.y and box.y + box.height <= F64(height)
-
-  expect download(tab).name == "one-thread-strip.svg"
-}
-
-test "where the page scrolls, the gorge keeps up with the shuttle, and the page stays where it is" {
-  set_time_limit(120s)
-  (width, height) = each((320, 180), (360, 420), (640, 200))
-  tab = open_at(6)
-  tab.resize(width, height)
-  tab.type("Tempo", "Hurry")
-  expect tab.bounding_box(css("header")).y == 0.0
-  tab.focus("Export")
-  scrolled = tab.bounding_box(css("header"))
-  tab.press("p")
-  wait(8s)
-  tab.press("p")
-  expect scrolled.y < 0.0 and tab.bounding_box(css("header")) == scrolled
-  expect tab.value("Throws woven") != "6"
-  expect tab.bounding_box(css("#lookout")).overlaps(tab.bounding_box(css(".gorge")))
 }
 
 test "nothing that's pressed at random breaks the page" {

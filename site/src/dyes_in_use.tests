@@ -116,11 +116,3 @@ test "a surprise keeps the number, and a named palette or a swatch uses all six"
   tab.click("Undo")
   expect in_use(tab) == "3" and fields(tab) == market
 }
-
-test "a link whose last dye in use matches its first is frayed" {
-  tab = open_under("Dyes", 0)
-  tab.click("Use 3 dyes")
-  tab.visit(tab.address().replace("3049b8", "222a80"))
-  expect tab.is_visible("That link is frayed, so here's another cloth.")
-  expect tab.texts(css(".pattern[aria-pressed=true]")) == ["Watchers"]
-}

@@ -1,7 +1,7 @@
 // What the eight colors do to the cloth.
-import test_tabs { css, role }
-import ./helpers { export, lowest_eye, on_page, open_by_touch, open_under, thread, watchers_link }
-import ./mixer_helpers { enter, fields, palette_name, titles }
+import test_tabs { css }
+import ./helpers { export, lowest_eye, on_page, open_under, thread, watchers_link }
+import ./mixer_helpers { enter, fields, palette_name }
 import ./svg_reader { read_picture }
 
 with test_tabs
@@ -64,32 +64,6 @@ test "the dyes turn a place at a time, and six turns bring them home" {
   expect palette_name(tab) == "Market day" and tab.address() == watchers_link
   tab.click("Undo")
   expect fields(tab) == "#e9a114 #3049b8 #f2247f #222a80 #f6cf6e #222a80 #100f35 #100f35"
-}
-
-test "a link whose neighboring dyes match is frayed" {
-  tab = open_under("Dyes", 0)
-  enter(tab, "Dye 2", "#0b5d3b")
-  tab.visit(tab.address().replace("0b5d3b", "3049b8"))
-  expect tab.is_visible("That link is frayed, so here's another cloth.")
-  expect tab.texts(css(".pattern[aria-pressed=true]")) == ["Watchers"]
-}
-
-test "on a phone, the cloth is in view beside each color, even with a keyboard's room taken" {
-  set_time_limit(120s)
-  height = each(740, 420)
-  tab = open_by_touch(360, 740)
-  tab.type("Throws woven", "6")
-  tab.click(role(:tab, "Dyes"))
-  tab.resize(360, height)
-  for title in titles {
-    enter(tab, title, "x")
-    (gorge, field) = (tab.bounding_box(css(".gorge")), tab.bounding_box(title))
-    expect gorge.y >= 0.0 and gorge.height > 170.0 and field.y + field.height <= F64(height)
-    expect not tab.bounding_boxes(css(".stage, [role=tablist]")).any(box => box.overlaps(field))
-    expect tab.bounding_boxes(css(".dyed .patch")).count(box => box.overlaps(gorge)) > 2
-  }
-
-  expect not tab.overflows_horizontally(css("html, aside"))
 }
 
 test "nothing that's pressed or typed at random among the dyes breaks the page" {

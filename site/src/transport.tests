@@ -71,3 +71,12 @@ test "dye blooms only once the shuttle has closed a space" {
   wait(1s)
   expect tab.count(css(".blooming .patch")) == 0 and tab.count(css(".dyed .patch")) == 1
 }
+
+test "N plays one throw, and P plays on" {
+  tab = open_at(0)
+  tab.press("n")
+  wait(5s)
+  expect tab.texts(css(".count")) == ["1 of 72"]
+  tab.press("p")
+  expect tab.is_visible("Pause")
+}
