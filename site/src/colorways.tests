@@ -5,7 +5,7 @@ import ./helpers {
   watchers_patches,
 }
 import ./room { room_at, roomiest_point }
-import ./svg_reader { read_picture }
+import ./svg_reader { read_parts, read_picture }
 
 with test_tabs
 
@@ -69,8 +69,9 @@ test "a colorway is in the preview and in both files, and its link gives the sam
   expect file.paths[file.paths.size - 2].stroke == "#100f35"
   expect file.paths.any(it => it.fill == "#0b5d3b")
 
-  // The thread's two, and the row of dots, are the only other paths.
-  expect tab.count(css("#spaces path")) == text.split_text("<path").list().size - 4
+  parts = read_parts(text)
+  expect tab.count(css("#spaces path")) == parts.spaces.sum(space => space.size)
+  expect parts.thread.size == 2
   iris = file.paths.first_where(it => it.width == 2.5) else panic("there's no iris")
   expect tab.count(css("#spaces {selector(iris.path, iris.fill, iris.stroke, iris.width)}")) > 0
 }

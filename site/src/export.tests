@@ -2,7 +2,7 @@ import test_tabs { css, role }
 import ./design { Design }
 import ./helpers { click_under, download, export, harmattan, link_to, on_page, open_at }
 import ./patterns { first_design }
-import ./svg_reader { Area, read_picture }
+import ./svg_reader { Area, read_parts, read_picture }
 
 with test_tabs
 
@@ -19,13 +19,11 @@ test "the same settings give the same file, however they were reached" {
 
 test "the file has the marks that hang in the gorge, and those of the preview" {
   tab = open_at(48)
-  file = download(tab).text()
-  groups = file.split_text(`<g transform="translate(0 `).list()[1..]
-  expect groups.size == tab.count(css(".yardage .patch")) and groups.size > 10
-  for group in groups {
-    [_, path, _, dye, ..] =
-      group.split_text("<path").list()[2].split('"').list() else panic("no dye")
-    mark = "path[d='{path}'][fill='{on_page(dye)}']"
+  spaces = read_parts(download(tab).text()).spaces
+  expect spaces.size == tab.count(css(".yardage .patch")) and spaces.size > 10
+  for space in spaces {
+    [_, dye, ..] = space else panic("no dye")
+    mark = "path[d='{dye.path}'][fill='{on_page(dye.fill)}']"
     expect tab.count(css(".dyed {mark}")) > 0 and tab.count(css(".yardage {mark}")) > 0
   }
 }
@@ -45,9 +43,9 @@ test "the tile is the size that the dialog says" {
 
 test "Watchers as strips is a picture of 800 by 480, and of 800 by 720 with 3 rounds" {
   tab = open_at(0)
-  expect export(tab).cut('>').0.contains(` width="800" height="480"`)
+  expect read_picture(export(tab)).frame == Area { right: 800, bottom: 480 }
   click_under(tab, "Repeat", "3 rounds")
-  expect export(tab).cut('>').0.contains(` width="800" height="720"`)
+  expect read_picture(export(tab)).frame == Area { right: 800, bottom: 720 }
 }
 
 test "a tile of several repeats is the size that the dialog says, and the page says why" {

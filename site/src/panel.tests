@@ -1,5 +1,6 @@
 import test_tabs { css, open_tab }
 import ./helpers { click_under, export, on_page, open_at, taut, thread }
+import ./svg_reader { read_parts }
 
 with test_tabs
 
@@ -31,7 +32,7 @@ test "the tally counts every space in the file" {
   tab = open_at(0)
   counts =
     tab.texts(css(".tally span")).map(text => text.cut(' ').0.to_int() else panic("no count"))
-  expect counts.sum() == export(tab).split_text("<g transform=").list().size - 1
+  expect counts.sum() == read_parts(export(tab)).spaces.size
 }
 
 test "a swatch shows all of its palette's dyes" {

@@ -62,6 +62,10 @@ fn Element.all_with_id(self, id: Str) -> List<Element> {
   if @attributes.get("id") == id { below + [self] } else { below }
 }
 
+fn Element.count_of(self, tag: Str) -> Int {
+  @children.sum(child => child.count_of(tag)) + (if @tag == tag { 1 } else { 0 })
+}
+
 fn Element.target(self, reference: Str) -> Element {
   found = @all_with_id(unwrapped(reference, "#", ""))
   if found.size != 1 { panic("{reference} names {found.size} elements") }
@@ -179,12 +183,15 @@ fn Element.shown(self) -> List<Element> {
   @children.filter(child => child.tag != "title" and child.tag != "defs")
 }
 
-// All the tags, and all the fills and strokes, that go into what a file shows.
-pub fn means_of(file: Str) -> (Set<Text>, Set<Text>) {
+// The name of each kind of element, and the value of each fill and stroke, in what a file shows.
+pub data Ingredients { tags: Set<Text>, paints: Set<Text> }
+
+// This accepts any tag, so that a test can say which are allowed.
+pub fn read_ingredients(file: Str) -> Ingredients {
   root = parse(file)
   var tags = Set<Text>(), paints = Set<Text>(), followed = Set<Text>(), waiting = root.shown()
   loop {
-    element = waiting.pop() else return (tags, paints)
+    element = waiting.pop() else return Ingredients { tags, paints }
     tags.add(element.tag)
     for name, value in element.attributes {
       if name is "fill" | "stroke" { paints.add(value) }
@@ -221,4 +228,22 @@ pub fn read_picture(file: Str) -> Picture {
   for layer in tile.children[2..] { paint(root, layer, Place {}, edit paths) }
 
   Picture { frame, ground: read_ground(root, flat.fill_over(frame), dotted), paths }
+}
+
+// The paths that a file defines, each just once, however often its picture copies them.
+pub data Parts { spaces: List<List<Painted>>, thread: List<Painted> }
+
+fn Element.painted_by(self, part: Element) -> List<Painted> {
+  var paths = List<Painted>()
+  paint(self, part, Place {}, edit paths)
+  paths
+}
+
+pub fn read_parts(file: Str) -> Parts {
+  root = parse(file)
+  spaces = root.target("#spaces").children.map(space => root.painted_by(space))
+  thread = root.painted_by(root.target("#thread"))
+  known = spaces.sum(space => space.size) + thread.size + root.target("#dots").count_of("path")
+  if root.count_of("path") != known { panic("a path isn't a space's, the thread's or the dots'") }
+  Parts { spaces, thread }
 }

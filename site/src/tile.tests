@@ -5,51 +5,48 @@ import ./patterns { first_design }
 import ./plain_dye { counted_vat, rounds_a_tile }
 import ./print { Patch, patches }
 import ./spaces { closed_spaces }
-import ./svg_reader { Painted, Place, means_of, number, read_picture }
+import ./svg_reader { Area, Painted, Place, number, read_ingredients, read_parts, read_picture }
 import ./thread { fineness, throws }
 
-fn between(text: Str, start: Str, end: Str) -> Text {
-  (text.cut_text(start).1 else panic("there's no {start}")).cut_text(end).0
+fn frame_of(design: Design, layout: Layout) -> Area { read_picture(tile_svg(design, layout)).frame }
+
+table strips(layout: Layout) -> List<Place> {
+  :strip    => [Place { x: 40 }]
+  :mirrored => [Place {}, Place { x: 1440, facing: -1 }]
 }
 
 test "with six dyes, a tile is one repeat long" {
-  expect between(tile_svg(Design { ..first_design, rounds: 2 }, :strip), `viewBox="`, `"`)
-    == "0 0 800 480"
-  expect between(tile_svg(Design { ..first_design, rounds: 3 }, :mirrored), `viewBox="`, `"`)
-    == "0 0 1440 720"
+  expect frame_of(Design { ..first_design, rounds: 2 }, :strip) == Area { right: 800, bottom: 480 }
+  expect frame_of(Design { ..first_design, rounds: 3 }, :mirrored)
+    == Area { right: 1440, bottom: 720 }
 }
 
 test "with fewer, it goes on until the colors come round" {
   (in_use, heights) =
     each((2, [480, 720, 960]), (3, [480, 720, 960]), (4, [480, 1440, 960]), (5, [2400, 3600, 4800]))
   rounds = each(2, 3, 4)
-  file = tile_svg(Design { ..first_design, rounds, palette: harmattan(in_use) }, :strip)
-  expect between(file, `viewBox="`, `"`) == "0 0 800 {heights[rounds - 2]}"
+  design = Design { ..first_design, rounds, palette: harmattan(in_use) }
+  expect frame_of(design, :strip) == Area { right: 800, bottom: heights[rounds - 2] }
 }
 
 test "the pattern is the size of the frame, and its strips fill it" {
-  (layout, size, placings) = each(
-    (Layout.strip, `width="800" height="480"`, "translate(40)"),
-    (Layout.mirrored, `width="1440" height="480"`, "translate(0), translate(1440) scale(-1 1)"),
-  )
+  (layout, width) = each((Layout.strip, 800), (Layout.mirrored, 1440))
   file = tile_svg(first_design, layout)
-  expect between(file, `<pattern id="cloth" `, "</pattern>").starts_with(size)
-  tile = between(file, `<g id="tile"`, "<pattern")
-  expect tile.split_text(`transform="`).list()[1..].map(it => it.cut('"').0).join(", ") == placings
+
+  // The reader refuses a pattern whose size isn't the frame's.
+  picture = read_picture(file)
+  expect picture.frame == Area { right: width, bottom: 480 }
+  edge = read_parts(file).thread[0]
+  threads = picture.paths.filter(it => it.path == edge.path and it.stroke == edge.stroke)
+  expect threads.map(it => it.place) == strips(layout)
 }
 
 test "the file's thread is one stroke, with both ends outside the tile" (design: Design) {
-  stroke = between(tile_svg(design, :strip), `id="thread"><path d="`, `"`)
+  stroke = read_parts(tile_svg(design, :strip)).thread[0].path
   expect stroke.starts_with("M") and stroke.bytes.count(it => it == 'M') == 1
   expect stroke.contains(thread_path(throws(design, 0, rounds_a_tile(design) * 6))[1..])
-  expect (between(stroke, " ", "Q").to_float() else panic("no start")) < 0.0
-  expect (stroke.cut_last(' ').1?.to_float() else panic("no end"))
-    > F64(rounds_a_tile(design) * 240)
-}
-
-table strips(layout: Layout) -> List<Place> {
-  :strip    => [Place { x: 40 }]
-  :mirrored => [Place {}, Place { x: 1440, facing: -1 }]
+  [_, first_depth, .., last_depth] = points(stroke) else panic("it has no ends")
+  expect first_depth < 0.0 and last_depth > F64(rounds_a_tile(design) * 240)
 }
 
 fn painted(mark: Mark, place: Place) -> Painted {
@@ -132,10 +129,10 @@ test "the file has no color but the dyes in use, the ink, the ground and cotton"
 
 // A browser prints those as vectors, but may make a bitmap of anything else, such as a pattern.
 test "all that the file shows is plain shapes in flat colors" (design: Design, layout: Layout) {
-  (tags, paints) = means_of(tile_svg(design, layout))
-  for paint in paints { expect paint == "none" or Color.parse(paint)?.hex() == paint }
-  for tag in tags { expect tag is "g" | "use" | "rect" | "path" }
-  expect tags.has("path")
+  shown = read_ingredients(tile_svg(design, layout))
+  for paint in shown.paints { expect paint == "none" or Color.parse(paint)?.hex() == paint }
+  for tag in shown.tags { expect tag is "g" | "use" | "rect" | "path" }
+  expect shown.tags.has("path")
 }
 
 test "the ground's dots run on evenly from tile to tile" {
