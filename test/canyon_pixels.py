@@ -36,11 +36,10 @@ class Canyon(BrowserTest):
 
     def placing(self):
         """The drawing's scale, and where its origin is on the screen, a few frames from now."""
-        return self.call("""async () => {
-          for (let frame = 0; frame < 5; frame++) await new Promise(requestAnimationFrame)
+        return self.call("""() => {
           const { a, e, f } = document.querySelector(".weaving").getScreenCTM()
           return [a, e, f].map(it => it * devicePixelRatio)
-        }""")
+        }""", after_frames=5)
 
     def look(self):
         """Takes a screenshot, and says whether the gorge was at rest, with its end in view."""
@@ -71,8 +70,8 @@ class Canyon(BrowserTest):
             self.assertGreater(self.share(dye, cloth), 0.005, dye)
 
     def test_a_round_lights_up_in_its_throwers_colors(self):
-        self.call("() => document.querySelector('.weaving').focus()")
-        self.send("Input.dispatchKeyEvent", type="keyDown", key="ArrowLeft")
+        self.focus(".weaving")
+        self.press("ArrowLeft")
         caption = "() => document.querySelector('.caption').textContent"
         wait_for("throw 72", lambda: self.call(caption) == "Throw 72, from Sefu to Ama")
         wait_for("the view to rest", self.look)
@@ -83,8 +82,8 @@ class Canyon(BrowserTest):
 
     def test_the_keyboard_focus_is_a_ring_round_the_view_and_nothing_within_it(self):
         unfocused = self.screen
-        self.send("Input.dispatchKeyEvent", type="keyDown", key="x")
-        self.call("() => document.querySelector('.weaving').focus({ preventScroll: true })")
+        self.press("x")
+        self.focus(".weaving", scrolls=False)
         wait_for("the view to rest", self.look)
         width, height = self.call("""() => {
           const { width, height } = document.querySelector(".gorge").getBoundingClientRect()
@@ -105,10 +104,9 @@ class Canyon(BrowserTest):
             self.assertLessEqual(difference(unfocused.color_at(*at), self.screen.color_at(*at)), 12)
 
     def test_the_ring_covers_no_tag_in_a_narrow_window(self):
-        self.send("Emulation.setDeviceMetricsOverride",
-                  width=360, height=740, deviceScaleFactor=2, mobile=False)
-        self.call("() => document.querySelector('.weaving').focus()")
-        self.send("Input.dispatchKeyEvent", type="keyDown", key="ArrowLeft")
+        self.resize(360, 740, pixel_ratio=2)
+        self.focus(".weaving")
+        self.press("ArrowLeft")
         wait_for("the tags", lambda: self.call("() => document.querySelector('.tag') != null"))
         wait_for("the view to rest", self.look)
 

@@ -3,25 +3,20 @@
 import time
 import unittest
 
-from support.browser import BrowserTest, wait_for
-
-KEY_CODES = {"ArrowLeft": 37, "ArrowRight": 39}
+from support.browser import BrowserTest, labeled, wait_for
 
 
 class Link(BrowserTest):
     def setUp(self):
         super().setUp()
         self.open_site()
-        self.send("Emulation.setFocusEmulationEnabled", enabled=True)
         self.send("Browser.grantPermissions",
                   permissions=["clipboardReadWrite", "clipboardSanitizedWrite"])
         self.click("Back to the start")
 
     def hold(self, slider, key, presses):
-        self.call("""label => document.querySelector(`[aria-label="${label}"]`).focus()""", slider)
-        for kind in ["keyDown"] * presses + ["keyUp"]:
-            self.send("Input.dispatchKeyEvent", type=kind, key=key,
-                      windowsVirtualKeyCode=KEY_CODES[key])
+        self.focus(labeled(slider))
+        self.press(key, times=presses)
 
     def copy(self):
         self.call("() => navigator.clipboard.writeText('')")
@@ -30,15 +25,14 @@ class Link(BrowserTest):
 
     def shown(self):
         """The weavers' settings, and the swatch that's marked."""
-        return wait_for("the settings", lambda: self.call("""async () => {
-          for (let frame = 0; frame < 2; frame++) await new Promise(requestAnimationFrame)
+        return wait_for("the settings", lambda: self.call("""() => {
           return [...document.querySelectorAll(".weaver :is(input, select), .pattern")]
             .map(it => [it.value, it.checked, it.ariaPressed])
-        }"""))
+        }""", after_frames=2))
 
     def expect_to_weave(self, link, shown):
-        self.visit("about:blank", 1280, 720)
-        self.visit(link, 1280, 720)
+        self.visit("about:blank")
+        self.visit(link)
         self.assertTrue(self.shown() == shown, f"{link} is another cloth")
 
     def test_a_surprise_just_after_a_burst_of_changes(self):

@@ -2,36 +2,26 @@
 """Moves about in Chromium's own color picker, which a page test can only set in one go."""
 import unittest
 
-from support.browser import BrowserTest, wait_for
-
-KEY_CODES = {"Enter": 13, " ": 32, "ArrowUp": 38, "ArrowDown": 40}
+from support.browser import CTRL, BrowserTest, labeled, wait_for
 
 
 class Picker(BrowserTest):
     def setUp(self):
         super().setUp()
         self.open_site()
-        self.send("Emulation.setFocusEmulationEnabled", enabled=True)
         for label in "Pause", "Dyes":
             self.click(label)
         self.first_colors = self.colors()
 
-    def press(self, key, modifiers=0):
-        for kind in "keyDown", "keyUp":
-            self.send("Input.dispatchKeyEvent", type=kind, key=key, modifiers=modifiers,
-                      windowsVirtualKeyCode=KEY_CODES[key])
-
     def colors(self):
         """All those that the canyon's cloth is filled with."""
-        return set(self.call("""async () => {
-          for (let frame = 0; frame < 2; frame++) await new Promise(requestAnimationFrame)
+        return set(self.call("""() => {
           return [...document.querySelectorAll(".dyed path")].map(it => it.getAttribute("fill"))
-        }"""))
+        }""", after_frames=2))
 
     def can_undo(self):
-        self.colors()
         return self.call("""() => !document.querySelector("[aria-label=Undo]")
-          .matches(":disabled, [aria-disabled=true]")""")
+          .matches(":disabled, [aria-disabled=true]")""", after_frames=2)
 
     def refusal(self):
         return self.call("() => document.querySelector('.refusal:not(:empty)')?.textContent")
@@ -40,7 +30,7 @@ class Picker(BrowserTest):
         return self.call("() => document.querySelector('input:open') != null")
 
     def open_picker(self, label):
-        self.call("label => document.querySelector(`[aria-label='${label}']`).focus()", label)
+        self.focus(labeled(label))
         self.press(" ")
         wait_for("the picker to open", self.is_open)
 
@@ -51,7 +41,7 @@ class Picker(BrowserTest):
     def move(self, key):
         """Takes a long step, and waits for the canyon to follow. A picker is deaf as it opens."""
         before = self.colors()
-        wait_for("the canyon to follow", lambda: self.press(key, modifiers=2) or self.colors() != before)
+        wait_for("the canyon to follow", lambda: self.press(key, modifiers=CTRL) or self.colors() != before)
 
     def test_the_canyon_follows_each_move_and_all_are_one_step(self):
         self.open_picker("Dye 2 picker")
@@ -68,7 +58,7 @@ class Picker(BrowserTest):
     def test_one_that_ends_on_too_pale_an_ink_changes_nothing(self):
         self.open_picker("Ink picker")
         self.move("ArrowUp")
-        wait_for("a refusal", lambda: self.press("ArrowUp", modifiers=2) or self.refusal())
+        wait_for("a refusal", lambda: self.press("ArrowUp", modifiers=CTRL) or self.refusal())
         self.close_picker()
         self.assertEqual(self.colors(), self.first_colors)
         self.assertIn("Too pale", self.refusal())

@@ -9,8 +9,8 @@ from support.browser import BrowserTest, wait_for
 class Glide(BrowserTest):
     def setUp(self):
         super().setUp()
-        self.send("Emulation.setTouchEmulationEnabled", enabled=True)
-        self.visit(f"http://127.0.0.1:{self.server.server_port}/", 390, 844)
+        self.add_touch_screen()
+        self.open_site(width=390, height=844)
         self.click("Back to the start")
 
         # With so tall a slider, the glide is a long one, and a finger can't miss.
@@ -28,10 +28,8 @@ class Glide(BrowserTest):
         self.touch("touchEnd")
 
     def after_some_frames(self):
-        return self.call("""async () => {
-          for (let frame = 0; frame < 5; frame++) await new Promise(requestAnimationFrame)
-          return [document.querySelector("aside").scrollTop, location.search]
-        }""")
+        return self.call("() => [document.querySelector('aside').scrollTop, location.search]",
+                         after_frames=5)
 
     def test_a_tap_that_stops_them_sets_no_slider_and_the_next_tap_does(self):
         self.after_some_frames()

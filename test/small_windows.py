@@ -48,8 +48,7 @@ class Windows(BrowserTest):
     def expect_no_faults(self, part):
         faults = []
         for width, height in product(WIDTHS, HEIGHTS):
-            self.send("Emulation.setDeviceMetricsOverride",
-                      width=width, height=height, deviceScaleFactor=1, mobile=False)
+            self.resize(width, height)
             faults += [f"{width} × {height}: {it}" for it in self.call(FAULTS, part)]
         self.assertFalse(faults[:12], f"{len(faults)} in all")
 
@@ -70,7 +69,7 @@ class Windows(BrowserTest):
         self.try_every_control()
 
     def test_by_touch(self):
-        self.send("Emulation.setTouchEmulationEnabled", enabled=True)
+        self.add_touch_screen()
         self.try_every_control()
 
 

@@ -34,12 +34,6 @@ def uncut(svg, width, height):
 
 
 class Tile(BrowserTest):
-    def as_background(self, file, width, height):
-        page = file.with_suffix(".html")
-        page.write_text(f'<body style="background: url({file.name})"><img hidden src={file.name}>')
-        self.visit(page.as_uri(), width, height)
-        return self.screenshot()
-
     def without_joins(self, file, width, height):
         reference = self.folder / "uncut.svg"
         reference.write_bytes(uncut(file.read_bytes(), width, height))

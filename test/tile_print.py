@@ -16,7 +16,7 @@ def drawing_in(pdf):
 
 class Print(BrowserTest):
     def expect_vectors(self, file, width, height):
-        self.visit(file.as_uri(), 1280, 720)
+        self.visit(file.as_uri())
         size = "() => ['width', 'height'].map(it => document.documentElement[it].baseVal.value)"
         self.assertEqual(self.call(size), [width, height])
         pdf = base64.b64decode(self.send("Page.printToPDF")["data"])

@@ -1,6 +1,7 @@
-"""Opens the built site in Chromium, and reads the pixels on its screen.
+"""What the scripts share: a real Chromium, with the built site to open in it.
 
-A page test can only read a canvas's pixels, so this speaks Chromium's DevTools protocol itself.
+A script can press keys, touch, resize, download, run JavaScript and read the screen's pixels. Much
+of that is beyond a page test, so this speaks Chromium's DevTools protocol itself.
 """
 import base64
 import http.server
@@ -19,6 +20,10 @@ from statistics import mean
 # Two drawings of one cloth differ by up to 8 in 255 along a line of pixels, even far from a join.
 ANTIALIASING = 12
 
+KEY_CODES = {"Enter": 13, " ": 32, "ArrowLeft": 37, "ArrowUp": 38, "ArrowRight": 39, "ArrowDown": 40,
+             "x": 88}
+CTRL = 2  # This is its bit among a key's modifiers.
+
 # The browser decodes its own screenshots, since Python has no reader of PNG.
 DECODE = """async png => {
   const file = new Blob([Uint8Array.from(atob(png), letter => letter.charCodeAt(0))])
@@ -30,6 +35,11 @@ DECODE = """async png => {
   await new Promise(done => reader.onload = done)
   return [image.width, image.height, reader.result.split(",")[1]]
 }"""
+
+
+def labeled(label):
+    """A selector for the control that has this aria-label."""
+    return f'[aria-label="{label}"]'
 
 
 def difference(color, other):
@@ -83,6 +93,7 @@ class BrowserTest(unittest.TestCase):
         self.send("Browser.setDownloadBehavior", behavior="allow", downloadPath=str(self.folder))
         tab = self.send("Target.createTarget", url="about:blank")
         self.session = self.send("Target.attachToTarget", flatten=True, **tab)
+        self.send("Emulation.setFocusEmulationEnabled", enabled=True)  # As if its window were in front.
 
     def start_chromium(self):
         program = os.environ.get("CHROME") or os.environ.get("CHROME_PATH") or "chromium"
@@ -114,23 +125,32 @@ class BrowserTest(unittest.TestCase):
         assert "result" in reply, reply
         return reply["result"]
 
-    def call(self, function, *arguments):
-        """Calls a JavaScript function in the page."""
-        expression = f"({function})(...{json.dumps(arguments)})"
+    def call(self, function, *arguments, after_frames=0):
+        """Calls a JavaScript function in the page, once that has drawn so many more frames."""
+        expression = f"""(async () => {{
+          for (let frame = 0; frame < {after_frames}; frame++) await new Promise(requestAnimationFrame)
+          return ({function})(...{json.dumps(arguments)})
+        }})()"""
         reply = self.send(
             "Runtime.evaluate", expression=expression, awaitPromise=True, returnByValue=True)
         assert "exceptionDetails" not in reply, reply
         return reply["result"].get("value")
 
-    def visit(self, url, width, height, pixel_ratio=1):
+    def resize(self, width, height, pixel_ratio=1):
         self.send("Emulation.setDeviceMetricsOverride",
                   width=width, height=height, deviceScaleFactor=pixel_ratio, mobile=False)
+
+    def add_touch_screen(self):
+        self.send("Emulation.setTouchEmulationEnabled", enabled=True)
+
+    def visit(self, url, width=1280, height=720, pixel_ratio=1):
+        self.resize(width, height, pixel_ratio)
         self.send("Page.navigate", url=url)
         has_loaded = "url => location.href == url && document.readyState == 'complete'"
         wait_for(url, lambda: self.call(has_loaded, url))
 
-    def open_site(self, query="", pixel_ratio=1):
-        self.visit(f"http://127.0.0.1:{self.server.server_port}/{query}", 1280, 720, pixel_ratio)
+    def open_site(self, query="", **window):
+        self.visit(f"http://127.0.0.1:{self.server.server_port}/{query}", **window)
 
     def click(self, label):
         wait_for(label, lambda: self.call("""label => {
@@ -139,6 +159,16 @@ class BrowserTest(unittest.TestCase):
           button?.click()
           return button != null
         }""", label))
+
+    def focus(self, selector, scrolls=True):
+        self.call("(it, preventScroll) => document.querySelector(it).focus({ preventScroll })",
+                  selector, not scrolls)
+
+    def press(self, key, times=1, modifiers=0):
+        """Holds a key down until it has come so many times."""
+        for kind in ["keyDown"] * times + ["keyUp"]:
+            self.send("Input.dispatchKeyEvent", type=kind, key=key, modifiers=modifiers,
+                      windowsVirtualKeyCode=KEY_CODES[key])
 
     def export(self, settings, layout, query=""):
         self.open_site(query)
@@ -149,3 +179,16 @@ class BrowserTest(unittest.TestCase):
     def screenshot(self):
         png = self.send("Page.captureScreenshot", optimizeForSpeed=True)["data"]
         return Screenshot(*self.call(DECODE, png))
+
+    def show(self, html, width, height):
+        """Takes a screenshot of a page of the script's own, which is beside the downloads."""
+        page = self.folder / f"{hash(html)}.html"
+        page.write_text(f"<style>body {{ margin: 0 }} svg {{ display: block }}</style>{html}")
+        self.visit(page.as_uri(), width, height)
+        return self.screenshot()
+
+    def as_background(self, file, width, height, size="auto", behind="white"):
+        """Shows a file tiled over the window. It's also the page's one image, which is hidden."""
+        background = f"{behind} url({file.name}) 0 0 / {size}"
+        return self.show(
+            f'<body style="background: {background}"><img hidden src={file.name}>', width, height)
