@@ -1,9 +1,9 @@
 #!/usr/bin/env python3
-"""Copies links while the address lags, which it never does in a page test."""
+"""Copies links while the address lags or the clipboard refuses, as neither does in a page test."""
 import time
 import unittest
 
-from support.browser import BrowserTest, labeled, wait_for
+from support.browser import WATCHERS, BrowserTest, labeled, wait_for
 
 
 class Link(BrowserTest):
@@ -69,6 +69,15 @@ class Link(BrowserTest):
             self.click(label)
             shown = self.shown()
         self.expect_to_weave(self.call("() => navigator.clipboard.readText()"), shown)
+
+    def test_a_refused_copy_leaves_the_link_in_the_address(self):
+        self.send("Browser.grantPermissions", permissions=[])  # That denies them all.
+        self.assertEqual(self.call("() => location.search"), "")
+        self.click("Copy a link")
+        notice = "This browser wouldn't copy it. The link is in the address bar."
+        wait_for("the notice", lambda: notice in self.call("() => document.body.innerText"))
+        self.assertEqual(self.call("() => location.search"), WATCHERS)
+        self.assertFalse(self.can_undo())
 
 
 unittest.main()

@@ -19,10 +19,6 @@ class Picker(BrowserTest):
           return [...document.querySelectorAll(".dyed path")].map(it => it.getAttribute("fill"))
         }""", after_frames=2))
 
-    def can_undo(self):
-        return self.call("""() => !document.querySelector("[aria-label=Undo]")
-          .matches(":disabled, [aria-disabled=true]")""", after_frames=2)
-
     def refusal(self):
         return self.call("() => document.querySelector('.refusal:not(:empty)')?.textContent")
 

@@ -72,5 +72,23 @@ class Windows(BrowserTest):
         self.add_touch_screen()
         self.try_every_control()
 
+    def expect_caption(self, text, is_seen):
+        caption = """() => {
+          const it = document.querySelector(".caption")
+          return [it.textContent, it.checkVisibility({ opacityProperty: true })]
+        }"""
+        self.assertEqual(self.call(caption, after_frames=2), [text, is_seen])
+        spoken = self.send("Accessibility.getFullAXTree")["nodes"]
+        self.assertIn(text, [it.get("name", {}).get("value") for it in spoken if not it["ignored"]])
+
+    def test_the_lowest_windows_hide_the_hint_but_not_from_a_screen_reader(self):
+        for height, shows_hint in (272, False), (273, True):
+            self.open_site(width=640, height=height)
+            self.click("Skip to the end")
+            self.expect_caption("Point at the thread to follow it from hand to hand", shows_hint)
+            self.focus(".weaving")
+            self.press("ArrowLeft")
+            self.expect_caption("Throw 72, from Sefu to Ama", is_seen=True)
+
 
 unittest.main()

@@ -4,13 +4,13 @@ import unittest
 from itertools import product
 from xml.etree import ElementTree
 
-from support.browser import ANTIALIASING, BrowserTest, off_by
+from support.browser import ANTIALIASING, WATCHERS, BrowserTest, off_by
 
 # How many pixels are compared on each side of a join.
 MARGIN = 20
 
-COLORWAY = ("?cloth=ama.10.18-kofi.14.12.lob-bisi.16.8-tunde.10.16.lob-nia.12.20-sefu.16.4-2"
-            "-222a80.0b5d3b.3049b8.f2247f.222a80.f6cf6e.100f35.f3e7cd-veins.plain.iris")
+COLORWAY = WATCHERS.replace(
+    "market", "222a80.0b5d3b.3049b8.f2247f.222a80.f6cf6e.100f35.f3e7cd-veins.plain.iris")
 
 HARMATTAN = "27245f.e9a114.a3341b.f6d995.5e1d2d.ee7622.25101c.25101c"
 CARNIVAL = "?cloth=ama.10.21-kofi.14.10.lob-bisi.18.4.lob-tunde.17.17-nia.20.17-sefu.11.23.lob"

@@ -74,3 +74,17 @@ test "a link whose last dye in use matches its first is frayed" {
   expect tab.is_visible("That link is frayed, so here's another cloth.")
   expect tab.texts(css(".pattern[aria-pressed=true]")) == ["Watchers"]
 }
+
+test "a link has one spelling, and any other is frayed" {
+  (ending, is_frayed) = each(
+    ("222a80.7fd6c2.3049b8.f2247f.222a80.f6cf6e.100f35.100f35", false),
+    ("222a80.7FD6C2.3049b8.f2247f.222a80.f6cf6e.100f35.100f35", true),
+    ("222a80.e9a114.3049b8.f2247f.222a80.f6cf6e.100f35.100f35", true),
+    ("market-iris.spots.veins", true),
+  )
+  tab = open_at(0, address: watchers_link.replace("market", ending))
+  expect tab.is_visible("That link is frayed, so here's another cloth.") == is_frayed
+  expect tab.texts(css(".pattern[aria-pressed=true]")).has("Watchers") == is_frayed
+  tab.click(role(:tab, "Dyes"))
+  expect tab.value("Dye 2") == (if is_frayed { "#e9a114" } else { "#7fd6c2" })
+}

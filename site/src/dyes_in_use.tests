@@ -94,6 +94,14 @@ test "a number is refused if its last dye would match the first, even just after
   expect fields(tab) == market and tab.is_disabled("Undo")
 }
 
+test "a number that's refused for several pairs names the first from dye 1" {
+  tab = open_under("Dyes", 0)
+  tab.click("Use 2 dyes")
+  enter(tab, "Dye 4", "#3049b8")
+  tab.click("Use 5 dyes")
+  expect number_refusal(tab) == "Can't use 5, since dyes 3 and 4 match." and in_use(tab) == "2"
+}
+
 test "an unused dye is kept in the link, and makes no difference to the file" {
   set_time_limit(120s)
   tab = open_under("Dyes", 0)

@@ -51,3 +51,26 @@ test "half an entry is refused only when it's left, and the refusal goes at the 
   tab.click("Hibiscus")
   expect refusal_at(tab, "Dye 2") == "" and tab.value("Dye 2") == "#f2247f"
 }
+
+test "spaces round the digits are ignored, and the entry is in the address even before Enter" {
+  tab = open_under("Dyes", 0)
+  tab.type("Dye 2", "")
+  tab.paste("Dye 2", " 7FD6C2 ")
+  expect tab.value("Dye 2") == " 7FD6C2 "
+  expect tab.address().ends_with("-2-222a80.7fd6c2.3049b8.f2247f.222a80.f6cf6e.100f35.100f35")
+  tab.press("enter")
+  expect tab.value("Dye 2") == "#7fd6c2"
+  tab.click("Undo")
+  expect tab.value("Dye 2") == "#e9a114" and tab.is_disabled("Undo")
+}
+
+test "a refused pick is explained, but leaves the field nothing for Ctrl+Z to clear first" {
+  tab = open_under("Dyes", 0)
+  tab.click("Use 3 dyes")
+  tab.type("Dye 2 picker", "#3049b8")
+  tab.focus("Dye 2")
+  expect refusal_at(tab, "Dye 2") == "That matches its neighbor, dye 3."
+  expect fields(tab) == market and tab.attribute("Dye 2", "aria-invalid") != "true"
+  tab.press("ctrl+z")
+  expect refusal_at(tab, "Dye 2") == "" and tab.is_disabled("Undo")
+}

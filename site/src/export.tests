@@ -1,6 +1,8 @@
 import test_tabs { css, role }
 import ./design { Design }
-import ./helpers { click_under, download, export, harmattan, link_to, on_page, open_at }
+import ./helpers {
+  click_under, download, export, harmattan, link_to, on_page, open_at, watchers_link,
+}
 import ./patterns { first_design }
 import ./svg_reader { Area, read_parts, read_picture }
 
@@ -59,4 +61,22 @@ test "a tile of several repeats is the size that the dialog says, and the page s
   expect tab.has_text(css("dialog"), "one tile of 800 × {height},")
   expect tab.has_text(css("dialog"), why) == (repeats > 1)
   expect read_picture(file.text()).frame == Area { right: 800, bottom: height }
+}
+
+test "the dialog keeps its layout until a reload, forgets the joins, and neither is a change" {
+  chosen = css("dialog [aria-pressed=true]")
+  tab = open_at(0, address: watchers_link)
+  for control in ["Export", "Mirrored", "Show the joins", "Download SVG"] { tab.click(control) }
+  expect tab.is_checked("Show the joins")
+  tab.click("Close")
+  again = download(tab)
+  expect again.name == "one-thread-mirrored.svg" and again == tab.downloads()[0]
+  expect tab.texts(chosen) == ["Mirrored"] and tab.has_text(css("dialog"), "1440 × 480")
+  expect not tab.is_checked("Show the joins")
+  tab.click("Close")
+  expect tab.address() == watchers_link and tab.is_disabled("Undo")
+
+  tab.reload()
+  tab.click("Export")
+  expect tab.texts(chosen) == ["Strips"] and tab.has_text(css("dialog"), "800 × 480")
 }

@@ -41,6 +41,14 @@ test "a finger's drag along a slider sets it, and so does a tap, each as one ste
   expect tab.value(slack) == "18" and tab.is_disabled("Undo")
 }
 
+test "a tap on the slider of throws skips there, and is no change to the design" {
+  halfway = thread(open_at(36))
+  tab = open_by_touch(390, 844, address: watchers_link)
+  tab.tap("Throws woven")
+  expect tab.value("Throws woven") == "36" and thread(tab) == halfway
+  expect tab.address() == watchers_link and tab.is_disabled("Undo")
+}
+
 test "a drag that's interrupted, as by a phone call, is still there after a reload" {
   tab = open_at(0)
   tab.finger_down("Ama's slack", 50.0, 12.0)

@@ -74,6 +74,19 @@ test "the first Ctrl+Z only clears a refused or incomplete entry, and the second
   expect fields(tab) == market and in_use(tab) == "6" and tab.is_focused("Dye 2")
 }
 
+test "Ctrl+Shift+Z replaces a refused entry, unless there's nothing to redo" {
+  why = "That matches its neighbor, dye 3."
+  tab = open_under("Dyes", 0)
+  enter(tab, "Dye 2", "#7fd6c2")
+  tab.press("ctrl+z")
+  for (shown, refusal) in [("#7fd6c2", ""), ("#3049b8", why)] {
+    enter(tab, "Dye 2", "#3049b8")
+    expect refusal_at(tab, "Dye 2") == why
+    tab.press("ctrl+shift+z")
+    expect tab.value("Dye 2") == shown and refusal_at(tab, "Dye 2") == refusal
+  }
+}
+
 data Mix { first_dyes: List<Text>, in_use: Int }
 
 // Every mix that has been made and not replaced, in order. `at` is the one that's shown.

@@ -17,6 +17,8 @@ import unittest
 from pathlib import Path
 from statistics import mean
 
+WATCHERS = "?cloth=ama.10.18-kofi.14.12.lob-bisi.16.8-tunde.10.16.lob-nia.12.20-sefu.16.4-2-market"
+
 # Two drawings of one cloth differ by up to 8 in 255 along a line of pixels, even far from a join.
 ANTIALIASING = 12
 
@@ -169,6 +171,10 @@ class BrowserTest(unittest.TestCase):
         for kind in ["keyDown"] * times + ["keyUp"]:
             self.send("Input.dispatchKeyEvent", type=kind, key=key, modifiers=modifiers,
                       windowsVirtualKeyCode=KEY_CODES[key])
+
+    def can_undo(self):
+        return self.call("""() => !document.querySelector("[aria-label=Undo]")
+          .matches(":disabled, [aria-disabled=true]")""", after_frames=2)
 
     def export(self, settings, layout, query=""):
         self.open_site(query)
