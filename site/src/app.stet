@@ -1,21 +1,13 @@
-import widgets/shortcuts { Command }
+import widgets/shortcuts
 import widgets/toasts
 import widgets/tooltips
 import ./actions { Actions }
 import ./canyon { Canyon }
+import ./commands { Shortcut, commands }
 import ./panel { Panel }
 import ./playback
 import ./studio
 import ./transport { Transport }
-
-type Shortcut = undo | redo | play_or_pause | one_throw
-
-const commands: List<Command<Shortcut>> = [
-  Command { id: :undo, label: "Undo", keys: "mod+z" },
-  Command { id: :redo, label: "Redo", keys: "mod+shift+z" },
-  Command { id: :play_or_pause, label: "Weave or pause", keys: "p" },
-  Command { id: :one_throw, label: "One throw", keys: "n" },
-]
 
 fn run(shortcut: Shortcut) {
   match shortcut {

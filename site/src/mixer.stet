@@ -1,10 +1,10 @@
 // How many dyes are in use, and the palette's eight colors, each with a picker and a field.
 import browser
 import icons { Icon }
-import widgets/shortcuts
-import ./color { Color }
+import ./commands { shortcut_for }
 import ./dye { RingSize }
-import ./palettes { Pot, least_ink_contrast, matching_neighbors, pots }
+import ./entry { Entry, pick_color, type_color }
+import ./palettes { Pot, matching_neighbors, pots }
 import ./studio
 
 const ring_sizes: List<RingSize> = [2, 3, 4, 5, 6]
@@ -23,14 +23,19 @@ pub view Mixer() {
   </div>
 }
 
-view InUse() {
-  var refusal = ""
-
-  task forget_at_each_step {
+// After any step, a refusal may no longer be true, so `on.outdated` comes then.
+view Refusal(why: Str, on.outdated) {
+  task watch_steps {
     restart on studio.settled
 
-    @refusal = ""
+    on.outdated()
   }
+
+  <p class="refusal" role="alert">{why}</p>
+}
+
+view InUse() {
+  var refusal = ""
 
   fn choose(size: RingSize) {
     if studio.design.palette.using(size) is some(palette) {
@@ -56,7 +61,9 @@ view InUse() {
         </button>
       }
     </div>
-    <div id="about-in-use" class="about"><p class="refusal" role="alert">{@refusal}</p></div>
+    <div id="about-in-use" class="about">
+      <Refusal why={@refusal} on.outdated={@refusal = ""}/>
+    </div>
   </div>
 }
 
@@ -68,85 +75,42 @@ fn title_of(pot: Pot) -> Text {
   }
 }
 
-fn why_refused(pot: Pot, entry: Color) -> Text {
-  match pot {
-    :dye(vat) => {
-      size = studio.design.palette.in_use
-      (before, after) = ((vat + size - 1) % size, (vat + 1) % size)
-      neighbors: List<Int> = if before == after { [after] } else { [before, after] }
-      same = neighbors.filter(it => studio.design.palette.color(it) == entry).map(it => "{it + 1}")
-      whom = if same.size == 1 { "neighbor, dye" } else { "neighbors, dyes" }
-      "That matches its {whom} {same.join(" and ")}."
-    }
-    :ink => "Too pale. Ink needs {least_ink_contrast}:1 contrast with cotton."
-    :ground => panic("the ground can be any color")
-  }
-}
-
 // An entry shows as it's made, and becomes a step when it's finished.
 view PotRow(number: Int, pot: Pot) {
   live hex = studio.design.palette.in_pot(pot).hex()
   live is_unused = pot is :dye(vat) and vat >= studio.design.palette.in_use
 
-  // The field keeps a refused entry, so that it can be corrected.
-  var typed: Text? = none
-  var refusal = ""
-
-  fn forget_entry() {
-    @typed = none
-    @refusal = ""
-  }
-
-  // After any step, a refusal may no longer be true.
-  task forget_at_each_step {
-    restart on studio.settled
-
-    forget_entry()
-  }
-
-  fn offer(entry: Color?) {
-    is_taken = studio.try_color(pot, entry)
-    @refusal = if entry is some(refused) and not is_taken { why_refused(pot, refused) } else { "" }
-  }
-
-  fn pick(text: Str) {
-    @typed = none
-    offer(Color.parse(text))
-  }
+  var entry = Entry.idle
 
   fn type_in(text: Str) {
     before = copy @hex
-    @typed = text
-    offer(Color.parse(text.trim()))
+    @entry = type_color(pot, text)
 
     // Six digits look finished, so they have to outlast a reload even without Enter.
     if @hex != before { studio.put_in_address() }
   }
 
   fn finish_typing() {
-    text = @typed else return
-    if Color.parse(text.trim()) is none { @refusal = "Use six hex digits, such as {@hex}." }
-    if @refusal.is_empty() { @typed = none }
+    if @entry.typed() is none { return }
+    @entry = @entry.finished(@hex)
     studio.settle()
   }
 
+  // Text that the cloth hasn't taken is cleared first, with no step undone.
   fn undo() {
-    is_bad_entry =
-      @typed is some(text) and (Color.parse(text.trim()) is none or not @refusal.is_empty())
-    forget_entry()
-    if not is_bad_entry { studio.undo() }
+    only_clears = @entry is :incomplete(_) | :refused(_, _)
+    @entry = :idle
+    if not only_clears { studio.undo() }
   }
 
-  // The page's shortcuts leave these keys to a text field. The browser must never have them, since
-  // its own history knows only of typing, and would take that back out of order.
+  // The browser must never have the keys for Undo and Redo, since its own history knows only of
+  // typing, and would take that back out of order.
   fn press(event: KeyEvent) {
-    match shortcuts.keys_of(event) else "" {
-      "mod+z" => undo()
-      "mod+shift+z" => studio.redo()
-      else => {
-        if event.key == "Enter" { finish_typing() }
-        return
-      }
+    if event.key == "Enter" { return finish_typing() }
+    match shortcut_for(event) {
+      some(:undo) => undo()
+      some(:redo) => studio.redo()
+      else => return
     }
 
     event.prevent_default()
@@ -167,7 +131,7 @@ view PotRow(number: Int, pot: Pot) {
       aria-label="{title_of(pot)} picker"
       aria-describedby="about-{number}"
       value={@hex}
-      on.input={pick(value)}
+      on.input={@entry = pick_color(pot, value)}
       on.change={studio.settle()}
       on.blur={studio.settle()}
     />
@@ -178,8 +142,8 @@ view PotRow(number: Int, pot: Pot) {
       autocapitalize="off"
       spellcheck="false"
       aria-describedby="about-{number}"
-      aria-invalid={@typed is not none and not @refusal.is_empty()}
-      value={@typed else @hex}
+      aria-invalid={@entry is :refused(_, _)}
+      value={@entry.typed() else @hex}
       on.input={type_in(value)}
       on.keydown={press(event)}
       on.beforeinput={intercept(browser.event_of(event.handle))}
@@ -189,7 +153,7 @@ view PotRow(number: Int, pot: Pot) {
     <div id="about-{number}" class="about">
       if @is_unused { <p>"Unused"</p> }
       if pot == :ground { <p>"Shows only in the export and its preview."</p> }
-      <p class="refusal" role="alert">{@refusal}</p>
+      <Refusal why={@entry.refusal()} on.outdated={@entry = :idle}/>
     </div>
   </div>
 }

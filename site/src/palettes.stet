@@ -138,6 +138,14 @@ pub fn Palette.mixed(self, pot: Pot, entry: Color) -> Palette? {
   Palette.of(dyes, @in_use, ink, ground)
 }
 
+// The neighbors of a dye in use that have this color, with the one before it first. In a ring of
+// two, both sides are the same dye, which is listed once.
+pub fn Palette.neighbors_colored(self, vat: Vat, shade: Color) -> List<Vat> {
+  (before, after) = ((vat + @in_use - 1) % @in_use, (vat + 1) % @in_use)
+  neighbors: List<Vat> = if before == after { [after] } else { [before, after] }
+  neighbors.filter(neighbor => @dyes[neighbor] == shade)
+}
+
 // The same colors with another number of dyes in use, unless that's refused.
 pub fn Palette.using(self, in_use: RingSize) -> Palette? {
   claim (result is none) == any vat in 0..in_use { @dyes[vat] == @dyes[(vat + 1) % in_use] }

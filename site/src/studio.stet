@@ -35,10 +35,11 @@ task report_damaged_link {
 // Shows a change at once, as part of a step that `settle` will end.
 pub fn adjust(weaver: Weaver, habit: Habit) { @design.habit(weaver) = habit }
 
-// The same for a color. An entry that's refused takes back all of the step, since it may be the
-// last.
-pub fn try_color(pot: Pot, entry: Color?) -> Bool {
-  mixed = if entry is some(chosen) { @settled.palette.mixed(pot, chosen) } else { none }
+// The same for a color, and returns whether it was taken. Typing or picking tries one color after
+// another, and may end on any of them. So if one is refused, or is none, the palette goes back to
+// what it was before the step, and doesn't keep a color that was only passed on the way.
+pub fn try_color(pot: Pot, shade: Color?) -> Bool {
+  mixed = if shade is some(chosen) { @settled.palette.mixed(pot, chosen) } else { none }
   @design.palette = mixed else @settled.palette
   mixed is not none
 }
