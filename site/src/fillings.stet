@@ -38,15 +38,16 @@ pub fn Filling.marks(self, space: Space, inks: Inks) -> List<Mark> {
   radius = room_at(space, center) - margin
   match self {
     :plain => []
-    _ if radius < 7.0 => [Mark { path: dotted_line(space, 0.5), fill: inks.fine }]
+    _ if radius < 7.0 => [Mark { path: dotted_line(space), fill: inks.fine }]
     :iris => iris(space, center, min(radius, 70.0), inks)
     :spots => spots(space, radius, inks)
     :veins => veins(space, inks)
   }
 }
 
-fn dotted_line(space: Space, share: F64) -> Text {
-  points = stations(space, 9.0).map(x => inside(space, x, share))
+// Dots along the middle of a space.
+fn dotted_line(space: Space) -> Text {
+  points = stations(space, 9.0).map(x => inside(space, x))
   points.filter(point => room_at(space, point) > margin).map(point => disc(point, 1.9)).join("")
 }
 
@@ -132,6 +133,6 @@ fn veins(space: Space, inks: Inks) -> List<Mark> {
   [
     Mark { path: waxed, fill: cotton },
     Mark { path: dyed, fill: inks.accent },
-    Mark { path: dotted_line(space, 0.5), fill: inks.fine },
+    Mark { path: dotted_line(space), fill: inks.fine },
   ]
 }

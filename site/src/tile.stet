@@ -1,4 +1,4 @@
-// The exported file.
+// A tile's measures, which the preview shares, and the exported file.
 import markup
 import ./color { Color }
 import ./design { Design }
@@ -21,6 +21,13 @@ pub const ground_spacing = 20
 
 claim every layout: Layout { layout.width % ground_spacing == 0 }
 claim every design: Design { tile_length(design) % ground_spacing == 0 }
+
+// Each square of the ground has a dot at these distances across, and the same distances down.
+pub const dot_centers: List<Int> = [5, 15]
+pub const dot_radius = 2
+
+// How far the file's ground runs on past each side of its frame.
+const bleed = 20
 
 // A transform for each strip in a tile.
 pub fn Layout.placings(self) -> List<Text> {
@@ -52,7 +59,7 @@ pub fn tile_svg(design: Design, layout: Layout) -> Text {
     <g id="spaces">{spaces(patches, design)}</g>
     <g id="strip">{stamps(design, patches).map(copy_of_space)}<g id="thread">{paths(tile_thread(design))}</g></g>
     <g id="tile" stroke-linecap="round" stroke-linejoin="round">
-    <rect x="-20" y="-20" width="{width + 40}" height="{height + 40}" fill="{design.palette.ground.hex()}"/>
+    <rect x="{-bleed}" y="{-bleed}" width="{width + 2 * bleed}" height="{height + 2 * bleed}" fill="{design.palette.ground.hex()}"/>
     <g fill="{design.palette.ground_dots().hex()}">{List.filled_by(height / ground_spacing, copy_of_dots)}</g>
     {layout.placings().map(placing => copy_of_strip(placing))}
     </g>
@@ -68,12 +75,16 @@ pub fn tile_svg(design: Design, layout: Layout) -> Text {
 fn row_of_dots(width: Int) -> Text {
   var path = ""
   for left in 0..width by ground_spacing {
-    for at in [5, 15] {
-      path.add("M{left + at - 2} {at}a2 2 0 0 0 4 0a2 2 0 0 0 -4 0")
-    }
+    for at in dot_centers { path.add(dot(left + at, at)) }
   }
 
   path
+}
+
+// Two half circles, from the dot's left side to its right and back.
+fn dot(x: Int, y: Int) -> Text {
+  (arc, diameter) = ("a{dot_radius} {dot_radius} 0 0 0", 2 * dot_radius)
+  "M{x - dot_radius} {y}{arc} {diameter} 0{arc} {-diameter} 0"
 }
 
 fn copy_of_dots(row: Int) -> Html { "<use href=\"#dots\" y=\"{row * ground_spacing}\"/>" }

@@ -1,9 +1,10 @@
-// Tiles laid edge to edge, as the exported file lays them.
+// The export's preview, a sheet of tiles laid edge to edge. Each looks like the file, which is one
+// tile. But this is only for the screen, so it paints with patterns, which the file avoids.
 import ./cloth { Marks, Printed }
 import ./design { Design }
 import ./dye { tile_length }
 import ./repeat { one_tile, stamps, tile_thread }
-import ./tile { Layout, ground_spacing }
+import ./tile { Layout, dot_centers, dot_radius, ground_spacing }
 
 const least_width = 2880
 const least_height = 1560
@@ -32,8 +33,8 @@ pub view Yardage(design: Design, layout: Layout, shows_joins: Bool) {
         height={ground_spacing}
         patternUnits="userSpaceOnUse"
       >
-        for at in [5, 15] {
-          <circle cx={at} cy={at} r="2" fill="{design.palette.ground_dots().css()}"/>
+        for at in dot_centers {
+          <circle cx={at} cy={at} r={dot_radius} fill="{design.palette.ground_dots().css()}"/>
         }
       </pattern>
       <g id="spaces">
