@@ -19,9 +19,5 @@ main.dark {
 
 svg { stroke-linecap: round; stroke-linejoin: round }
 
-/* They keep clear of the buttons and the tally. */
+/* They keep clear of the buttons and the tally. app.css moves them in the lowest windows. */
 .toasts { --toasts-inset: auto 1rem 6rem auto }
-
-@media (max-height: 17rem) {
-  .toasts { --toasts-inset: auto 1rem 3.5rem auto }
-}

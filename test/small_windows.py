@@ -5,9 +5,20 @@ from itertools import product
 
 from support.browser import BrowserTest, wait_for
 
-# These include both sides of each size at which the layout changes.
-WIDTHS = 320, 360, 432, 433, 480, 552, 553, 568, 600, 664, 665, 740, 832, 833, 961, 1280
-HEIGHTS = 180, 240, 272, 273, 320, 384, 385, 420, 480, 481, 540, 640, 844
+REM = 16
+
+# The sizes at which site/src/app.css changes the layout, in rem. Change the two files together.
+WIDTH_LIMITS = {"phone": 27, "stacked": 34.5, "squeezed": 41.5, "stacked if upright": 52,
+                "tight bar": 60}
+HEIGHT_LIMITS = {"lowest": 17, "short title": 24, "low": 30}
+
+
+def both_sides(limits):
+    return [int(size * REM) + past for size in limits.values() for past in (0, 1)]
+
+
+WIDTHS = sorted([320, 360, 480, 568, 600, 740, 1280, *both_sides(WIDTH_LIMITS)])
+HEIGHTS = sorted([180, 240, 320, 420, 540, 640, 844, *both_sides(HEIGHT_LIMITS)])
 
 TAUT = "?cloth=ama.10.0-kofi.10.0-bisi.10.0-tunde.10.0-nia.10.0-sefu.10.0-2-market"
 

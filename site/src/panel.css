@@ -1,3 +1,4 @@
+/* app.css changes some of this in small windows. */
 aside {
   --side: 20px;
   grid-area: panel;
@@ -34,22 +35,3 @@ section > .setting { padding-top: 6px }
 .dyes[aria-pressed="true"] { box-shadow: var(--chosen) }
 
 .tally span { padding: 3px 10px; border-radius: 1rem; background: var(--card); font-size: 0.8rem }
-
-/* The settings are narrow on a phone, and beside the canyon in a small window. */
-@media (max-width: 27rem), (34.5rem < width <= 41.5rem) and (orientation: landscape) {
-  aside { --side: 8px }
-  .tally { gap: 4px }
-  .tally span { padding-inline: 7px }
-}
-
-/* A phone's keyboard leaves too little room to spare any for the tabs. */
-@media (max-height: 30rem) {
-  .topics { position: static }
-  aside { scroll-padding-top: 0 }
-}
-
-/* With no room to scroll by themselves, the settings scroll with the page. */
-@media (max-height: 17rem) {
-  aside { overflow-y: visible; contain: none }
-  .topic :global(*) { scroll-margin-bottom: 2.75rem }
-}

@@ -1,3 +1,4 @@
+/* app.css changes some of this in small windows. */
 .lit { --thickness: 4px; fill: none; stroke-width: var(--thickness) }
 .lit.held { --thickness: 8px }
 .edging { stroke: #0d0b24; stroke-width: calc(var(--thickness) + 7px) }
@@ -14,9 +15,4 @@
   background: rgb(20 19 47 / 0.88);
   font-size: 0.8rem;
   text-align: center;
-}
-
-/* In so low a window, a hint would cover the canyon. A screen reader still has it. */
-@media (max-height: 17rem) {
-  .hint { position: absolute; opacity: 0 }
 }

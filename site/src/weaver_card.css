@@ -1,3 +1,4 @@
+/* app.css changes some of this in small windows. */
 .weaver {
   --ring-foreground: var(--background);
   --ring: var(--weaver);
@@ -21,8 +22,3 @@ label { color: inherit; font: inherit }
 .dial :global(input) { width: 100%; height: 24px; min-height: 0; margin: 0 }
 .dial span { color: var(--foreground); font-variant-numeric: tabular-nums; text-align: end }
 .lob { padding-block: 3px }
-
-@media (max-width: 27rem), (34.5rem < width <= 41.5rem) and (orientation: landscape) {
-  .who { gap: 4px }
-  .who strong { font-size: 1rem }
-}
