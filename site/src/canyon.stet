@@ -118,9 +118,14 @@ view Thread() {
   <g class="thread"><Marks marks={thread_marks(@path, studio.design.palette)}/></g>
 }
 
-// A small window's page scrolls too, and nobody should be dragged back up it from the settings.
+// Neither way can do for both. Only the browser's pans a view that's been pinched larger, where the
+// shuttle could be in the gorge's box and still off the screen. But it scrolls a small window's
+// page too, which would drag someone back up from the settings.
 fn show_lookout() {
-  if window.scroll_y == 0.0 { return Window.scroll_into_view("lookout") }
+  if window.scroll_y == 0.0 { Window.scroll_into_view("lookout") } else { scroll_only_gorge() }
+}
+
+fn scroll_only_gorge() {
   scroller = document.query_selector(".gorge") else panic("there's no gorge")
   frame = scroller.get_bounding_client_rect()
   box = page.rect("#lookout") else panic("there's no lookout")
