@@ -1,5 +1,6 @@
 import test_tabs { BrowserTab, becomes_true, css, open_tab, wait }
-import ./helpers { open_at, thread }
+import ./helpers { click_under, download, open_at, thread }
+import ./svg_reader { Area, read_picture }
 
 with test_tabs
 
@@ -78,4 +79,19 @@ test "a skip goes to the shuttle at once, even just after the thread was pointed
 test "nothing that's pressed at random breaks the page" {
   set_time_limit(120s)
   open_at(8).run_random_steps(60)
+}
+
+test "README.md's example gives its link and its file" {
+  set_time_limit(120s)
+  tab = open_tab("/")
+  for button in ["Shoal", "Skip to the end"] { tab.click(button) }
+  tab.type("Ama's slack", "20")
+  click_under(tab, "Dyes", "Hibiscus")
+  click_under(tab, "Fillings", "Spots for leaves")
+  click_under(tab, "Repeat", "3 rounds")
+  file = download(tab, layout: "Mirrored")
+  expect file.name == "one-thread-mirrored.svg" and file.body.size / 1000 == 220
+  expect read_picture(file.text()).frame == Area { right: 1440, bottom: 720 }
+  turns = "ama.14.20-kofi.15.13.lob-bisi.18.14-tunde.20.24.lob-nia.14.9-sefu.17.22.lob"
+  expect tab.address() == "/?cloth={turns}-3-hibiscus-iris.spots.spots"
 }
