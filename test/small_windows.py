@@ -20,6 +20,10 @@ def both_sides(limits):
 WIDTHS = sorted([320, 360, 480, 568, 600, 740, 1280, *both_sides(WIDTH_LIMITS)])
 HEIGHTS = sorted([180, 240, 320, 420, 540, 640, 844, *both_sides(HEIGHT_LIMITS)])
 
+# Between these the page stops scrolling, and the settings start to. Chromium can stall for good if
+# it's taken through them faster than it draws, so the size before each is drawn first.
+FRAGILE_HEIGHTS = both_sides({"lowest": HEIGHT_LIMITS["lowest"]})
+
 TAUT = "?cloth=ama.10.0-kofi.10.0-bisi.10.0-tunde.10.0-nia.10.0-sefu.10.0-2-market"
 
 # Lists what's wrong with the controls in some part of the page.
@@ -59,6 +63,8 @@ class Windows(BrowserTest):
     def expect_no_faults(self, part):
         faults = []
         for width, height in product(WIDTHS, HEIGHTS):
+            if height in FRAGILE_HEIGHTS:
+                self.call("() => {}", after_frames=2)
             self.resize(width, height)
             faults += [f"{width} × {height}: {it}" for it in self.call(FAULTS, part)]
         self.assertFalse(faults[:12], f"{len(faults)} in all")
